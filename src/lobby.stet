@@ -1,0 +1,77 @@
+// The state that all connections share: the rooms, and what each client has yet to be sent. A
+// change runs on a draft, so one that is refused or panics leaves the state as it was.
+import shared_state { SharedState, Table, Tx, Visitor }
+import tasks
+import ./command { Name }
+import ./room { ClientId, Message, Refusal, Room }
+
+// A client that falls further behind than this is disconnected.
+pub const max_outbox_size = 64 << 10
+
+// Derive this from a client's id to wait for that client's output.
+pub const output_added = tasks.Notify.new()
+
+pub shared port Shared = SharedState<Lobby>
+
+// If `is_last` is set, the connection ends once `text` is sent.
+pub data Outbox { text: Text = "", is_last: Bool = false }
+
+data Client { outbox: Outbox = Outbox {}, room: Name? = none }
+
+// A room lasts only while someone is in it, so the listener's limit on clients limits rooms too.
+pub type Lobby {
+  clients: Table<ClientId, Client> = Table(),
+  rooms: Table<Text, Room> = Table(),
+  last_id: ClientId = 0,
+}
+
+fn Lobby.visit_tables(edit self, edit visitor: Visitor) {
+  @clients.visit(edit visitor)
+  @rooms.visit(edit visitor)
+}
+
+pub fn new() -> SharedState<Lobby> { shared_state.new(Lobby {}, Lobby.visit_tables) }
+
+pub fn Lobby.connect(edit self) -> ClientId {
+  @last_id += 1
+  @clients.put(@last_id, Client {})
+  @last_id
+}
+
+pub fn Lobby.disconnect(edit self, edit tx: Tx, id: ClientId) {
+  client = @clients.get(id) else return  // A cleanup runs again if it's interrupted.
+  if client.room is some(name) {
+    var mail = List<Message>()
+    @rooms.at_to_edit(name).leave(id, edit mail)
+    if @rooms.at(name).is_deserted() { @rooms.remove(name) }
+    @deliver(edit tx, mail)
+  }
+
+  @clients.remove(id)
+}
+
+pub fn Lobby.join(edit self, edit tx: Tx, id: ClientId, room_name: Name, player: Name) {
+  if @clients.at(id).room is not none { fail Refusal.already_seated }
+  var mail = List<Message>()
+  @rooms.get_or_insert(room_name, Room()).join(id, player, edit mail)
+  @clients.at_to_edit(id).room = room_name
+  @deliver(edit tx, mail)
+}
+
+pub fn Lobby.has_output(self, id: ClientId) -> Bool { not @clients.at(id).outbox.text.is_empty() }
+
+pub fn Lobby.take_outbox(edit self, id: ClientId) -> Outbox {
+  replace(edit @clients.at_to_edit(id).outbox, Outbox {})
+}
+
+pub fn Lobby.tell(edit self, edit tx: Tx, id: ClientId, text: Str) {
+  edit outbox = @clients.at_to_edit(id).outbox
+  if outbox.is_last { return }
+  outbox.is_last = outbox.text.size + text.size > max_outbox_size
+  outbox.text.add(if outbox.is_last { "You fell too far behind. Goodbye.\n" } else { text })
+  tx.wake_all(output_added.derive(id))
+}
+
+fn Lobby.deliver(edit self, edit tx: Tx, mail: [Message]) {
+  for message in mail { @tell(edit tx, message.to, message.text) }
+}

@@ -1,0 +1,31 @@
+// flooded-forest --listen HOST:PORT
+//
+// Serves The Flooded Forest to players who connect with a line-by-line client.
+
+import cli
+import net
+import tasks
+import server/listener
+import ./lobby { Shared }
+import ./talk
+
+// Serves The Flooded Forest, a board game for two to four river dolphins.
+data Options is cli.Cli {
+  listen: net.Address,  // where players connect
+}
+
+// The exit code is 2 for a bad option, and 1 for any other failure.
+fn main() {
+  Options { listen: address } = cli.read<Options>("flooded-forest")
+  with Shared = lobby.new() {
+    has_listened = listener.serve(
+      address.host,
+      address.port,
+      talk.options,
+      port => Console.line("listening on {address.line_with_port(port)}"),
+      connection => talk.handle_connection(edit connection),
+      talk.send_goodbye,
+    )
+    if not has_listened { tasks.quit(1) }
+  }
+}

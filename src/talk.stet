@@ -1,0 +1,80 @@
+// Handles one connection. Everything that a client is sent goes through its outbox, so replies and
+// news stay in order, and a slow client delays nobody else.
+import net
+import shared_state
+import tasks
+import server/listener
+import ./command { Command }
+import ./lobby { Shared }
+import ./room { ClientId }
+
+const max_line_size = 256
+const greeting = "Welcome to The Flooded Forest. Type join ROOM NAME to play, or help.\n"
+
+pub const options: listener.Options = listener.Options {
+  idle_timeout: 30m,  // A player may wait a long time for friends.
+  read_timeout: 60s,
+  shutdown_timeout: 4s,
+  files_per_connection: 0,
+  memory_per_connection: 2 * lobby.max_outbox_size,
+  limits: tasks.Limits { cpu: :per_slice(10s), memory: 4 << 20 },
+}
+
+// However the connection ends, even in a panic, its Visit is dropped, and that frees its seat.
+unique type Visit { id: ClientId } cleanup disconnect(id)
+
+fn disconnect(id: ClientId) {
+  shared_state.change(Shared, (state, tx) => state.disconnect(edit tx, id))
+}
+
+pub fn handle_connection(edit connection: listener.Connection) {
+  visit = Visit { id: shared_state.change(Shared, (state, _) => state.connect()) }
+  tell(visit.id, greeting)
+  loop {
+    outbox = shared_state.change(Shared, (state, _) => state.take_outbox(visit.id))
+    connection.send(outbox.text)
+    if outbox.is_last { return }
+
+    connection.mark_idle()  // A shutdown doesn't wait for a connection that is between commands.
+    line = connection.read_line_or(
+      max_line_size,
+      lobby.output_added.derive(visit.id),
+      () => shared_state.read(Shared, state => state.has_output(visit.id)),
+    ) else continue
+    if line.trim().is_empty() { continue }
+
+    // A typing mistake mustn't cost a player the game, so a bad line leaves the connection open.
+    parsed = command.parse(line) catch e {
+      refuse(visit.id, e.advice)
+      continue
+    }
+
+    if parsed is :quit { return connection.send("Goodbye.\n") }
+    run(visit.id, parsed) catch e { refuse(visit.id, e.advice) }
+  }
+}
+
+fn run(id: ClientId, parsed: Command) {
+  shared_state.change(Shared, (state, tx) => match parsed {
+    :help => state.tell(edit tx, id, command.help)
+    :join(room_name, player) => state.join(edit tx, id, room_name, player)
+    :quit => {}
+  })
+}
+
+fn tell(id: ClientId, text: Str) {
+  shared_state.change(Shared, (state, tx) => state.tell(edit tx, id, text))
+}
+
+fn refuse(id: ClientId, advice: Str) { tell(id, "! {advice}\n") }
+
+// The listener calls this whenever a connection ends, unless handle_connection returned normally.
+pub fn send_goodbye(socket: net.Conn, reason: listener.EndReason) {
+  match reason {
+    :full => _ = Net.write(socket, "The server is full. Try again later.\n")
+    :draining => _ = Net.write(socket, "The server is shutting down. Goodbye.\n")
+    :idle => _ = Net.write(socket, "You were silent for too long. Goodbye.\n")
+    :too_long => _ = Net.write(socket, "That line is too long. Goodbye.\n")
+    :stopped(_) | :closed | :aborted => {}
+  }
+}
