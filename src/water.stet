@@ -190,3 +190,16 @@ proof fn swims_reverse(wet: Area, start: Int, end: Int, steps: Int) {
     }
   }
 }
+
+// A flooded square is in its own pool, and a dry one is connected to nothing.
+pub proof fn dry_squares_have_no_pool(wet: Area, start: Square) {
+  claim is_connected(wet, start, start) == wet[start]
+  claim every end in 0..square_count { wet[start] or not is_connected(wet, start, end) }
+
+  connects(wet, start, start, Steps { count: 0 })
+  prove every end in 0..square_count, steps: Steps {
+    if can_swim(wet, start, end, steps.count) { wet[start] }
+  } by {
+    swims_reverse(wet, start, end, steps.count)
+  }
+}

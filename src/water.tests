@@ -1,12 +1,4 @@
-// Makes an area from the top left corner of a map, in which ~ marks its squares.
-fn area(lines: [Str]) -> Area {
-  var marked: Area = [false; square_count]
-  for row, line in lines {
-    for column, mark in line.bytes { marked[grid.at(column, row)] = mark == '~' }
-  }
-
-  marked
-}
+import ./helpers { area }
 
 test "a swim goes around dry ground, and counts every step" {
   wet = area(["~.~", "~~~"])

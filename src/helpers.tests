@@ -1,0 +1,12 @@
+import ./grid { square_count }
+import ./water { Area }
+
+// Makes an area from the top left corner of a map, in which ~ marks its squares.
+pub fn area(lines: [Str]) -> Area {
+  var marked: Area = [false; square_count]
+  for row, line in lines {
+    for column, mark in line.bytes { marked[grid.at(column, row)] = mark == '~' }
+  }
+
+  marked
+}
