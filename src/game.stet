@@ -1,0 +1,256 @@
+// One season of the game. In each round the players draft cards, swim and have their say, and then
+// the river moves and the dolphins hunt. These rules know nothing of names, clocks or connections.
+import random
+import ./cards { Card }
+import ./forest { Forest }
+import ./grid { Square, square_count }
+import ./hunt { Fish, Haul }
+import ./season { Round }
+import ./water { Area, Level, can_swim }
+
+pub const min_players = 2
+pub const max_players = 4
+pub type PlayerCount = Int where min_players <= it <= max_players
+
+// A position in `Game.dolphins`.
+pub type Seat = Size
+
+pub type Phase = draft | swim | say | over
+
+pub type Move =
+  | draft(number: Int)  // Cards are numbered from 1.
+  | swim(to: Square)
+  | stay
+  | say(amount: Int)
+
+pub table Illegal | advice: Str {
+  not_your_turn   | "It isn't your turn."
+  wrong_phase     | "That isn't what this turn is for. Type look to see what is."
+  no_such_card    | "No card with that number is on offer."
+  dry_square      | "That square isn't under water."
+  no_waterway     | "No water leads from your dolphin to that square."
+  too_far         | "That's further than your card lets you swim."
+  say_too_large   | "That's more than your card lets you move the river."
+}
+
+pub data Say { seat: Seat, amount: Int }
+
+// What everyone in the room may be told.
+pub type Event =
+  | round_began
+  | drafted(seat: Seat, card: Card)
+  | carried(seat: Seat, to: Square)
+  | swam(seat: Seat, start: Square, end: Square)
+  | had_say(seat: Seat)
+  | river_moved(before: Level, natural: Level, says: List<Say>, after: Level)
+  | hunted(hauls: List<Haul>)
+  | season_ended
+
+pub data Dolphin { square: Square, caught: Size = 0, card: Card? = none }
+
+pub type Game {
+  pub readonly floor: Forest,
+  pub readonly dolphins: List<Dolphin>,
+  pub readonly fish: Fish = [0; square_count],
+  pub readonly fish_arrived: Size = 0,
+  pub readonly level: Level = season.opening_level,
+  pub readonly round: Round = 1,
+  pub readonly phase: Phase = :draft,
+  // A drafted card leaves a gap, so the rest keep their numbers.
+  pub readonly offer: List<Card?> = [],
+  pub readonly order: List<Seat> = [],    // this round's order of play
+  pub readonly waiting: List<Seat> = [],  // who has yet to move in this phase
+  says: List<Say> = [],                   // These are private, so that nothing can show them early.
+  luck: random.Rng,
+}
+  // Every fish that has arrived is either on the board or in one dolphin's catch.
+  claim @fish.sum() + @dolphins.sum(dolphin => dolphin.caught) == @fish_arrived
+
+// Players see the forest's seed, so cards and shoals come from `luck`, which they don't.
+pub fn Game.new(take floor: Forest, players: PlayerCount, take luck: random.Rng) -> Game {
+  square = floor.nearest_river(grid.at(grid.columns / 2, grid.rows / 2))
+  var game = Game { floor, dolphins: List.filled(players, Dolphin { square }), luck }
+  game.begin_round()
+  game
+}
+
+pub fn Game.seats(self) -> List<Seat> { List.filled_by(@dolphins.size, seat => seat) }
+
+pub fn Game.wet(self) -> Area { water.flood(@floor.heights, @level) }
+
+pub fn Game.is_stranded(self, seat: Seat) -> Bool {
+  @floor.heights[@dolphins[seat].square] >= @level
+}
+
+// Says are secret, so they're all given at once. Other moves are made one at a time.
+pub fn Game.is_turn_of(self, seat: Seat) -> Bool {
+  if @phase is :say { @waiting.has(seat) } else { @waiting.first() == seat }
+}
+
+pub fn Game.card_of(self, seat: Seat) -> Card {
+  @dolphins[seat].card else panic("every player has a card once the draft is over")
+}
+
+// Where a dolphin's card lets it swim.
+pub fn Game.reach(self, seat: Seat) -> Area {
+  water.reach(@wet(), @dolphins[seat].square, @card_of(seat).steps())
+}
+
+// The lowest and highest levels that the cards in hand could bring the river to.
+pub fn Game.outlook(self) -> (Level, Level) {
+  most = @dolphins.sum(dolphin => dolphin.card?.say() else 0)
+  (season.level_after(@round, -most), season.level_after(@round, most))
+}
+
+// The move that's made for a player who has left or run out of time.
+pub fn Game.default_move(self) -> Move {
+  match @phase {
+    :draft =>
+      :draft(1 + (@offer.find_where(card => card is not none) else panic("a card is spare")))
+    :swim => :stay
+    :say => :say(0)
+    :over => panic("nobody has a turn once the season is over")
+  }
+}
+
+pub fn Game.play(edit self, seat: Seat, move: Move) -> List<Event> fails Illegal {
+  claim if fails { identical(self, old self) }
+  claim if succeeds { (old self).is_turn_of(seat) }
+
+  // A swim is allowed just when there's a way through the water that's short enough for the card.
+  claim if move is :swim(end) and (old self).is_turn_of(seat) and old @phase is :swim {
+    start = (old @dolphins)[seat].square
+    succeeds == can_swim((old self).wet(), start, end, (old self).card_of(seat).steps())
+  }
+
+  // A dolphin that's in the water moves only by its own player's swim, and to where that says.
+  claim @dolphins.size == (old @dolphins).size
+  claim every other, before in old @dolphins {
+    if succeeds and other == seat and move is :swim(end) {
+      old @phase is :swim and @dolphins[other].square == end
+    } else {
+      @dolphins[other].square == before.square or (old self).is_stranded(other)
+    }
+  }
+
+  if @refusal(seat, move) is some(reason) { fail reason }
+  var events: List<Event> = [@apply(seat, move)]
+  @waiting.retain(other => other != seat)
+  if @waiting.is_empty() and @phase is :draft { @begin_swims(edit events) }
+  if @waiting.is_empty() and @phase is :swim { @begin_says() }
+  if @waiting.is_empty() { @end_round(edit events) }
+  events
+}
+
+fn Game.refusal(self, seat: Seat, move: Move) -> Illegal? {
+  if not @is_turn_of(seat) { return :not_your_turn }
+  match (@phase, move) {
+    (:draft, :draft(number)) => {
+      if 1 <= number <= @offer.size and @offer[number - 1] is not none {
+        none
+      } else {
+        :no_such_card
+      }
+    }
+    (:swim, :swim(end)) => @swim_refusal(seat, end)
+    (:swim, :stay) => none
+    (:say, :say(amount)) => {
+      most = @card_of(seat).say()
+      if -most <= amount <= most { none } else { :say_too_large }
+    }
+    else => :wrong_phase
+  }
+}
+
+fn Game.swim_refusal(self, seat: Seat, end: Square) -> Illegal? {
+  if @reach(seat)[end] { return none }
+  wet = @wet()
+  if not wet[end] { return :dry_square }
+  if water.pool_at(wet, @dolphins[seat].square)[end] { :too_far } else { :no_waterway }
+}
+
+fn Game.apply(edit self, seat: Seat, move: Move) -> Event {
+  start = @dolphins[seat].square
+  match move {
+    :draft(number) => {
+      @dolphins[seat].card = @offer[number - 1].take()
+      :drafted(seat, @card_of(seat))
+    }
+    :swim(end) => {
+      @dolphins[seat].square = end
+      :swam(seat, start, end)
+    }
+    :stay => :swam(seat, start, start)
+    :say(amount) => {
+      @says.push(Say { seat, amount })
+      :had_say(seat)
+    }
+  }
+}
+
+fn Game.begin_round(edit self) {
+  for shoal in season.shoals(@round, @floor, @dolphins.size, edit @luck) {
+    @fish[shoal.square] += shoal.fish
+    @fish_arrived += shoal.fish
+  }
+
+  for edit dolphin in @dolphins { dolphin.card = none }
+  @offer = cards.deal(@dolphins.size, edit @luck).map(card => some(card))
+
+  // The smallest catch goes first, and luck breaks ties.
+  var order = @seats()
+  @luck.shuffle(edit order)
+  order.sort_by(seat => @dolphins[seat].caught)
+  @order = order
+  @waiting = order
+  @phase = :draft
+}
+
+// A stranded dolphin loses its swim, and is carried to the river instead.
+fn Game.begin_swims(edit self, edit events: List<Event>) {
+  @phase = :swim
+  @waiting = @order.filter(seat => not @is_stranded(seat))
+  for seat in 0..@dolphins.size {
+    if not @is_stranded(seat) { continue }
+    square = @floor.nearest_river(@dolphins[seat].square)
+    @dolphins[seat].square = square
+    events.push(:carried(seat, square))
+  }
+}
+
+fn Game.begin_says(edit self) {
+  @phase = :say
+  @waiting = @order.filter(seat => @card_of(seat).say() > 0)
+}
+
+fn Game.end_round(edit self, edit events: List<Event>) {
+  events.push(@move_river())
+  events.push(:hunted(@hunt()))
+  if @round == season.rounds {
+    @phase = :over
+    events.push(:season_ended)
+  } else {
+    @round += 1
+    @begin_round()
+    events.push(:round_began)
+  }
+}
+
+fn Game.move_river(edit self) -> Event {
+  before = @level
+  says = replace(edit @says, [])
+  @level = season.level_after(@round, says.sum(say => say.amount))
+  :river_moved(before, season.natural_level(@round), says, @level)
+}
+
+fn Game.hunt(edit self) -> List<Haul> {
+  hauls = hunt.hunt(@wet(), @dolphins.map(dolphin => dolphin.square), edit @fish)
+  for seat, haul in hauls { @dolphins[seat].caught += haul.caught }
+  hauls
+}
+
+// The seats with the largest catch.
+pub fn Game.leaders(self) -> List<Seat> {
+  best = @dolphins.map(dolphin => dolphin.caught).max() else panic("a game has players")
+  @seats().filter(seat => @dolphins[seat].caught == best)
+}

@@ -1,0 +1,94 @@
+// The top row is a river (a1, b1), a bank (c1), a hollow (d1, e1) and a shallow (f1). The rest is
+// high ground, apart from l9. Shoals arrive at a1 and l9, so the hollow holds only its 11 fish.
+fn small_game(squares: [Square], offer: List<Card?>) -> Game {
+  var heights: forest.Heights = [7; square_count]
+  for square, height in [0, 0, 4, 1, 2, 3] { heights[square] = height }
+  heights[square_count - 1] = 1
+  var fish: Fish = [0; square_count]
+  fish[3] = 11
+  seats: List<Seat> = List.filled_by(squares.size, seat => seat)
+  Game {
+    floor: Forest { seed: 0, heights, river: [0], hollows: [square_count - 1] },
+    dolphins: squares.map(square => Dolphin { square }),
+    fish,
+    fish_arrived: 11,
+    offer,
+    order: seats,
+    waiting: seats,
+    luck: random.new(0),
+  }
+}
+
+// Seat 0 holds a swim of 4, and seat 1 a say of 2. The river is at 6, and will fall to 3 by itself.
+fn drafted_game(squares: [Square]) -> Game {
+  var game = small_game(squares, [:swim(4), :river(2), :river(1)])
+  _ = game.play(0, :draft(1))
+  _ = game.play(1, :draft(2))
+  game
+}
+
+fn Game.play_defaults(edit self, count: Int) -> List<Event> {
+  var events = List<Event>()
+  for _ in 0..count { events = @play(@waiting[0], @default_move()) }
+  events
+}
+
+test "cards are drafted in turn, and each only once" {
+  var game = small_game([0, 0], [:swim(4), :river(2), :river(1)])
+  expect game.play(1, :draft(1)) fails :not_your_turn
+  expect game.play(0, :stay) fails :wrong_phase
+  expect game.play(0, :draft(2)) == [:drafted(0, :river(2))]
+  expect game.play(1, :draft(each(0, 2, 4, Int.min_value()))) fails :no_such_card
+  expect game.play(1, :draft(3)) == [:drafted(1, :river(1))]
+  expect game.phase == :swim and game.outlook() == (1, 6)
+}
+
+test "a swim that's refused says why" {
+  var game = drafted_game([0, 0])
+  expect game.play(0, :swim(6)) fails :dry_square
+  expect game.play(0, :swim(square_count - 1)) fails :no_waterway
+  expect game.play(0, :swim(5)) fails :too_far
+  expect game.play(0, :swim(4)) == [:swam(0, 0, 4)]
+  expect game.play(1, :swim(4)) fails :too_far
+  expect game.play(1, :swim(3)) == [:swam(1, 0, 3)]
+}
+
+test "a say decides whether a hollow is shared or cut off" {
+  (amount, level, catches) = each((1, 4, [0, 11]), (2, 5, [5, 5]))
+  var game = drafted_game([0, 3])
+  _ = game.play_defaults(2)
+  expect game.play(0, :say(0)) fails :not_your_turn
+  expect game.play(1, :say(each(3, -3, Int.min_value()))) fails :say_too_large
+  events = game.play(1, :say(amount))
+  expect events[1] == :river_moved(6, 3, [Say { seat: 1, amount }], level)
+  expect game.dolphins.map(dolphin => dolphin.caught) == catches
+  expect game.round == 2 and game.phase == :draft
+}
+
+test "a stranded dolphin misses the hunt, drafts first, and is carried in place of its swim" {
+  var game = drafted_game([3, 5])
+  _ = game.play_defaults(3)
+  expect game.is_stranded(1) and not game.is_stranded(0)
+  expect game.dolphins.map(dolphin => dolphin.caught) == [11, 0]
+  expect game.order == [1, 0]
+  expect game.play_defaults(2).has(:carried(1, 0))
+  expect game.waiting == [0] and not game.is_stranded(1)
+}
+
+test "when everyone is stranded, the round goes straight from the draft to the says" {
+  var game = drafted_game([5, 5])
+  _ = game.play_defaults(5)
+  expect game.round == 2 and game.phase == :say
+}
+
+test "default moves finish a season, after which nobody has a turn" (
+  seed: u32,
+  players: PlayerCount,
+) {
+  var game = Game(forest.grow(seed), players, random.new(seed)), events = List<Event>()
+  while game.phase is not :over { events += game.play_defaults(1) }
+  expect events.count(event => event is :hunted(_)) == season.rounds
+  expect events.last() == :season_ended
+  expect game.leaders().size == players  // They all stayed in the river together.
+  for seat in 0..players { expect game.play(seat, :stay) fails :not_your_turn }
+}
