@@ -1,0 +1,39 @@
+import random
+import ./forest
+import ./game { Say }
+
+const players: List<Text> = ["ann", "bob"]
+
+fn opening() -> Game { Game(forest.grow(7), 2, random.new(1)) }
+
+fn told(happened: Event) -> Text { event(happened, opening(), players) }
+
+expect told(:swam(1, 0, 13)) == "bob swims from a1 to b2.\n"
+expect told(:swam(1, 13, 13)) == "bob stays at b2.\n"
+
+test "the river's move shows every say" {
+  says: List<Say> = [Say { seat: 1, amount: 2 }, Say { seat: 0, amount: -1 }]
+  expect told(:river_moved(6, 3, says, 4)) == "The river falls to 4 (season 3, bob +2, ann -1).\n"
+}
+
+test "a hunt shows how each catch was worked out" {
+  shared = Haul { found: 11, hunters: 2, caught: 5 }
+  stranded = Haul { found: 0, hunters: 0, caught: 0 }
+  expect told(:hunted([shared, stranded])) == """
+    ann shares a pool, and catches 5 (11 fish among 2, 1 left).
+    bob is stranded, and catches nothing.
+
+    """
+}
+
+test "cards keep their numbers, and a swimmer is told which heights are safe" {
+  var game = opening()
+  [first, second] = game.order else panic("two are playing")
+  _ = game.play(first, :draft(2))
+  expect prompt(game, second, players)
+    == "Cards:  [1] swim 14  [3] river 1\n> Draft a card: take NUMBER\n"
+  expect prompt(game, first, players).ends_with("Waiting for {players[second]}.\n")
+  _ = game.play(second, :draft(1))
+  expect prompt(game, first, players)
+    .contains("The river will end at 2 to 4, so only heights below 2 are safe.\n")
+}
