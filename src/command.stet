@@ -1,14 +1,29 @@
 // The lines that a player can type.
+import ./forest { Seed }
+import ./game { Move }
+import ./grid
+import ./water { Level }
 
 // Other players see names, so a name can't hold anything that could pass for the server's words.
 pub type Name = Text where 1 <= it.size <= 16 and it.bytes.all(b => b is 'a'..='z' | '0'..='9')
 
-pub type Command = help | join(room: Name, player: Name) | quit
+pub type Command = help | join(room: Name, player: Name) | seated(Request) | leave | quit
+
+// What a player can ask of the room that they're in.
+pub type Request = start(seed: Seed?) | look | preview(Level) | play(Move)
 
 pub data BadCommand { advice: Text }
 
 pub const help: Text = """
   join ROOM NAME   take a seat in a room, which is opened if it's new
+  start [SEED]     begin a season, once two to four players are seated
+  take NUMBER      draft a card
+  swim SQUARE      swim to a square, as in: swim c4
+  stay             don't swim this round
+  river N          have your say, as in: river +1, river -1 or river 0
+  look             show the board and whose turn it is
+  map LEVEL        show the board as it would be with the river at that level
+  leave            give up your seat
   help             show this list
   quit             disconnect
 
@@ -20,9 +35,35 @@ pub fn parse(line: [u8]) -> Command fails BadCommand {
   match text.words().list() {
     ["help"] => :help
     ["join", room, player] => :join(parse_name(room), parse_name(player))
-    ["join", ..] => fail BadCommand { advice: "Type join ROOM NAME, as in: join creek ann" }
+    ["leave"] => :leave
     ["quit"] => :quit
-    else => fail BadCommand { advice: "That isn't a command. Type help for the list." }
+    words => :seated(parse_request(words) else fail BadCommand { advice: usage(words) })
+  }
+}
+
+fn parse_request(words: [Str]) -> Request? {
+  match words {
+    ["start"] => :start(none)
+    ["start", seed] => :start(try Seed.of(try seed.to_int()))
+    ["look"] => :look
+    ["map", level] => :preview(try Level.of(try level.to_int()))
+    ["take", number] => :play(:draft(try number.to_int()))
+    ["swim", square] => :play(:swim(try grid.parse(square)))
+    ["stay"] => :play(:stay)
+    ["river", amount] => :play(:say(try amount.to_int()))
+    else => none
+  }
+}
+
+fn usage(words: [Str]) -> Text {
+  match words {
+    ["join", ..] => "Type join ROOM NAME, as in: join creek ann"
+    ["start", ..] => "Type start by itself, or with a seed that's 0 or more, as in: start 7"
+    ["map", ..] => "Type map and a level from 1 to 7, as in: map 3"
+    ["take", ..] => "Type take and the number in a card's brackets, as in: take 1"
+    ["swim", ..] => "Type swim and a square from a1 to l9, as in: swim c4"
+    ["river", ..] => "Type river and how far to move it, as in: river -1"
+    else => "That isn't a command. Type help for the list."
   }
 }
 
@@ -35,3 +76,10 @@ expect parse("join creek") fails BadCommand { .. }
 expect parse("join creek a\u{1b}[2j") fails BadCommand { .. }
 expect parse("join creek seventeenletters1") fails BadCommand { .. }
 expect parse([0xff]) fails BadCommand { .. }
+expect parse("swim B2") == :seated(:play(:swim(13)))
+expect parse("river +2") == :seated(:play(:say(2)))
+expect parse("start 7") == :seated(:start(7))
+
+expect parse(
+  each("start -1", "start 9223372036854775808", "map 0", "map 8", "swim m1", "take")
+) fails BadCommand { .. }

@@ -1,8 +1,9 @@
 // The state that all connections share: the rooms, and what each client has yet to be sent. A
 // change runs on a draft, so one that is refused or panics leaves the state as it was.
+import random
 import shared_state { SharedState, Table, Tx, Visitor }
 import tasks
-import ./command { Name }
+import ./command { Name, Request }
 import ./room { ClientId, Message, Refusal, Room }
 
 // A client that falls further behind than this is disconnected.
@@ -40,13 +41,7 @@ pub fn Lobby.connect(edit self) -> ClientId {
 
 pub fn Lobby.disconnect(edit self, edit tx: Tx, id: ClientId) {
   client = @clients.get(id) else return  // A cleanup runs again if it's interrupted.
-  if client.room is some(name) {
-    var mail = List<Message>()
-    @rooms.at_to_edit(name).leave(id, edit mail)
-    if @rooms.at(name).is_deserted() { @rooms.remove(name) }
-    @deliver(edit tx, mail)
-  }
-
+  if client.room is some(name) { @unseat(edit tx, id, name) }
   @clients.remove(id)
 }
 
@@ -55,6 +50,38 @@ pub fn Lobby.join(edit self, edit tx: Tx, id: ClientId, room_name: Name, player:
   var mail = List<Message>()
   @rooms.get_or_insert(room_name, Room()).join(id, player, edit mail)
   @clients.at_to_edit(id).room = room_name
+  @deliver(edit tx, mail)
+}
+
+pub fn Lobby.leave(edit self, edit tx: Tx, id: ClientId) {
+  @unseat(edit tx, id, @room_of(id))
+  @tell(edit tx, id, "You leave the room.\n")
+}
+
+pub fn Lobby.ask_room(edit self, edit tx: Tx, id: ClientId, request: Request) {
+  name = @room_of(id)
+  var mail = List<Message>()
+  edit room = @rooms.at_to_edit(name)
+  match request {
+    :start(seed) => {
+      luck = random.new(Random.bytes(8).load_le64(0))
+      room.start(seed else Random.below(1_000_000), luck, edit mail)
+    }
+    :look => mail.push(Message { to: id, text: room.look(id) })
+    :preview(level) => mail.push(Message { to: id, text: room.preview(level) })
+    :play(move) => room.play(id, move, edit mail)
+  }
+
+  @deliver(edit tx, mail)
+}
+
+fn Lobby.room_of(self, id: ClientId) -> Name { @clients.at(id).room else fail Refusal.not_seated }
+
+fn Lobby.unseat(edit self, edit tx: Tx, id: ClientId, name: Name) {
+  var mail = List<Message>()
+  @rooms.at_to_edit(name).leave(id, edit mail)
+  if @rooms.at(name).is_deserted() { @rooms.remove(name) }
+  @clients.at_to_edit(id).room = none
   @deliver(edit tx, mail)
 }
 

@@ -23,13 +23,47 @@ fn seat(room: Str, players: [Str]) {
   for player in players { _ = receive(player) }
 }
 
+// Seats ann and bob and starts a season. Returns their names in the order of the first draft.
+fn start_season() -> (Text, Text) {
+  seat("creek", ["ann", "bob"])
+  is_ann_first = send("ann", "start 7\n").contains("> Draft a card")
+  expect receive("bob").contains("== Round 1 of 7, forest 7 ==")
+  if is_ann_first { ("ann", "bob") } else { ("bob", "ann") }
+}
+
+// A reply to the last prompt in `text`, if there is one. It takes the first card on offer.
+fn answer(text: Str) -> Text? {
+  lines = text.lines()
+  prompt = try lines.last_where(line => line.starts_with("> "))
+  if prompt.contains("swim SQUARE") { return "stay\n" }
+  if prompt.contains("river N") { return "river +1\n" }
+  offer = try lines.last_where(line => line.starts_with("Cards:"))
+  "take {Char(offer[(try offer.find('[')) + 1])}\n"
+}
+
+// Answers each prompt until the season is over, and returns all that the first player was sent.
+fn play_out(players: [Str]) -> Text {
+  var unanswered = players.map(player => send(player, "look\n")), log = ""
+  for _ in 0..100 {
+    for i, player in players {
+      reply = send(player, answer(unanswered[i]) else "")
+      if i == 0 { log.add(reply) }
+      unanswered[i] = reply
+    }
+
+    if log.contains("The season is over") { return log }
+  }
+
+  panic("the season didn't end")
+}
+
 test "players see who comes and goes in their own room" with scenarios {
   with_server(() => {
     expect receive("ann").starts_with("Welcome to The Flooded Forest.")
-    expect send("ann", "join creek ann\r\n") == "ann joins. Seated: ann.\n"
+    expect send("ann", "join creek ann\r\n") == "ann joins. Seated: ann. Wait for a friend.\n"
     seat("lake", ["cy"])
     seat("creek", ["bob"])
-    expect receive("ann") == "bob joins. Seated: ann, bob.\n"
+    expect receive("ann") == "bob joins. Seated: ann, bob. Type start to begin.\n"
     close("bob")
     expect receive("ann") == "bob leaves.\n"
     expect receive("cy") == ""
@@ -72,5 +106,71 @@ test "a shutdown doesn't wait for an idle player" with scenarios {
     send_sigterm()
     expect since.exit_codes() == [0]
     expect checkpoint().at - since.at < 1000
+  })
+}
+
+test "a season needs a seat and a friend, and takes no latecomers" with scenarios {
+  with_server(() => {
+    expect send("cy", "start\n").ends_with("! Take a seat first: join ROOM NAME\n")
+    seat("lake", ["cy"])
+    expect send("cy", "start\n") == "! A season needs at least two players.\n"
+    expect send("cy", "stay\n") == "! No season is under way. Type start to begin one.\n"
+    expect send("cy", "leave\n") == "You leave the room.\n"
+
+    _ = start_season()
+    expect send("cy", "join creek cy\n") == "! A season is already under way in that room.\n"
+    expect send("ann", "start\n") == "! A season is already under way in that room.\n"
+  })
+}
+
+test "a round goes from the draft to the hunt" with scenarios {
+  with_server(() => {
+    (first, second) = start_season()
+    expect send(second, "take 1\n") == "! It isn't your turn.\n"
+    expect send(first, "map 3\n").starts_with("With the river at level 3:\n")
+    expect send(first, "take 1\n").starts_with("{first} takes swim ")
+    expect send(second, "take 2\n").contains("{second} takes river ")
+    expect send(first, "swim g5\n").ends_with("! That square isn't under water.\n")
+    expect send(first, "swim c5\n") == "{first} swims from f5 to c5.\nWaiting for {second}.\n"
+    expect send(second, "stay\n").contains("> Move the river from level 3")
+
+    news = send(second, "river -1\n")
+    expect news.contains("The river falls to 2 (season 3, {second} -1).\n")
+    expect news.contains("{first} is stranded, and catches nothing.\n")
+    expect news.contains("{second} hunts alone")
+    expect news.contains("is {first}, at c5 with 0 fish, stranded\n")
+  })
+}
+
+test "four players finish a season, whose totals add up, and can start another" with scenarios {
+  with_server(() => {
+    players: List<Str> = ["ann", "bob", "cy", "di"]
+    seat("creek", players)
+    _ = send("ann", "start\n")
+    log = play_out(players)
+    for player in players {
+      catches = log.lines()
+        .filter(line => line.starts_with("{player} shares"))
+        .filter_map(line => (try line.words().get(6)).to_int())
+      expect catches.size == 7
+      expect log.contains("{player} caught {catches.sum()} fish.\n")
+    }
+
+    expect send("bob", "start\n").contains("== Round 1 of 7")
+  })
+}
+
+test "a season goes on without a player who disconnects, and ends when all have" with scenarios {
+  with_server(() => {
+    (first, second) = start_season()
+    close(first)
+    expect receive(second).starts_with("{first} leaves.\n{first} takes swim ")
+    expect play_out([second]).ends_with("Seated: {second}. Wait for a friend.\n")
+
+    seat("creek", [first])
+    expect send(first, "start\n").contains("== Round 1 of 7")
+    close(first)
+    close(second)
+    expect send("cy", "join creek cy\n").contains("Seated: cy.")
   })
 }

@@ -1,8 +1,13 @@
-// One room and its seats. A room does no input or output: it adds what it has to say to a list of
-// messages, which the lobby delivers.
+// One room: its seats, and the season that's being played there. A room does no input or output.
+// It adds what it has to say to a list of messages, which the lobby delivers.
+import random
+import ./chart
 import ./command { Name }
-
-const max_players = 4
+import ./forest { Seed }
+import ./game { Game, Move, Phase, PlayerCount, Seat, max_players }
+import ./season { Round }
+import ./story
+import ./water { Level }
 
 // Identifies one connection, and is never used again.
 pub type ClientId = Int
@@ -11,37 +16,133 @@ pub data Message { to: ClientId, text: Text }
 
 pub table Refusal | advice: Str {
   already_seated  | "You already have a seat."
+  not_seated      | "Take a seat first: join ROOM NAME"
   room_full       | "That room is full."
   name_taken      | "Someone in that room has that name."
+  too_few_players | "A season needs at least two players."
+  under_way       | "A season is already under way in that room."
+  not_started     | "No season is under way. Type start to begin one."
 }
 
-data Player { name: Name, client: ClientId }
+// A player who leaves during a season has no client, but their dolphin stays until it's over.
+data Player { name: Name, client: ClientId? }
 
-pub type Room { players: List<Player> = [] }
+// Tells one turn from the next. All of a round's says are one turn, which is no single seat's.
+data Turn { round: Round, phase: Phase, seat: Seat? }
+
+fn turn_in(game: Game) -> Turn {
+  seat = if game.phase is :say { none } else { game.waiting.first() }
+  Turn { round: game.round, phase: game.phase, seat }
+}
+
+pub type Room {
+  players: List<Player> = [],  // by seat
+  game: Game? = none,
+  turn: Turn? = none,  // the last one that the players were prompted for
+}
 
 pub fn Room.new() -> Room { Room {} }
 
-pub fn Room.is_deserted(self) -> Bool { @players.is_empty() }
+pub fn Room.is_deserted(self) -> Bool { @players.all(player => player.client is none) }
 
 pub fn Room.join(edit self, client: ClientId, name: Name, edit mail: List<Message>) {
+  if @game is not none { fail Refusal.under_way }
   if @players.size >= max_players { fail Refusal.room_full }
   if @players.any(player => player.name == name) { fail Refusal.name_taken }
   @players.push(Player { name, client })
-  @announce("{name} joins. Seated: {@names().join(", ")}.\n", edit mail)
+  @announce("{name} joins. {@seating()}", edit mail)
 }
 
 pub fn Room.leave(edit self, client: ClientId, edit mail: List<Message>) {
-  player = @players.remove(@seat_of(client))
-  @announce("{player.name} leaves.\n", edit mail)
+  seat = @seat_of(client)
+  @players[seat].client = none
+  @announce("{@players[seat].name} leaves.\n", edit mail)
+  if @game is none { _ = @players.remove(seat) } else if not @is_deserted() { @carry_on(edit mail) }
+}
+
+pub fn Room.start(edit self, seed: Seed, take luck: random.Rng, edit mail: List<Message>) {
+  if @game is not none { fail Refusal.under_way }
+  count = PlayerCount.of(@players.size) else fail Refusal.too_few_players
+  game = Game(forest.grow(seed), count, luck)
+  @announce(story.board(game, @names()), edit mail)
+  @game = game
+  @carry_on(edit mail)
+}
+
+pub fn Room.play(edit self, client: ClientId, move: Move, edit mail: List<Message>) {
+  if @game is none { fail Refusal.not_started }
+  @make_move(@seat_of(client), move, edit mail)
+  @carry_on(edit mail)
+}
+
+pub fn Room.look(self, client: ClientId) -> Text {
+  game = @game else return @seating()
+  story.board(game, @names()) + story.prompt(game, @seat_of(client), @names())
+}
+
+pub fn Room.preview(self, level: Level) -> Text {
+  game = @game else fail Refusal.not_started
+  "With the river at level {level}:\n{chart.at_level(game, level)}"
+}
+
+fn Room.running(self) -> edit Game { @game else panic("a season is under way") }
+
+fn Room.make_move(edit self, seat: Seat, move: Move, edit mail: List<Message>) {
+  for event in @running().play(seat, move) {
+    @announce(story.event(event, @running(), @names()), edit mail)
+  }
+}
+
+fn Room.make_default_move(edit self, seat: Seat, edit mail: List<Message>) {
+  @make_move(seat, @running().default_move(), edit mail) catch _ {
+    panic("the default move is legal for whoever has the turn")
+  }
+}
+
+// The seats whose turn it is.
+fn Room.movers(self) -> List<Seat> {
+  game = @running()
+  game.seats().filter(seat => game.is_turn_of(seat))
+}
+
+// Moves for any players who have left, and then prompts for the next turn or ends the season.
+fn Room.carry_on(edit self, edit mail: List<Message>) {
+  loop {
+    seat = @movers().first_where(mover => @players[mover].client is none) else break
+    @make_default_move(seat, edit mail)
+  }
+
+  if @running().phase is :over { return @end_season(edit mail) }
+  turn = turn_in(@running())
+  if @turn == turn { return }
+  @turn = turn
+  for seat, player in @players {
+    to = player.client else continue
+    mail.push(Message { to, text: story.prompt(@running(), seat, @names()) })
+  }
+}
+
+fn Room.end_season(edit self, edit mail: List<Message>) {
+  @game = none
+  @turn = none
+  @players.retain(player => player.client is not none)
+  @announce(@seating(), edit mail)
 }
 
 fn Room.names(self) -> List<Text> { @players.map(player => player.name) }
 
-fn Room.seat_of(self, client: ClientId) -> Int {
+fn Room.seating(self) -> Text {
+  next = if @players.size >= game.min_players { "Type start to begin" } else { "Wait for a friend" }
+  "Seated: {@names().join(", ")}. {next}.\n"
+}
+
+fn Room.seat_of(self, client: ClientId) -> Seat {
   @players.find_where(player => player.client == client)
     else panic("the lobby only sends a room its own players")
 }
 
 fn Room.announce(self, text: Str, edit mail: List<Message>) {
-  for player in @players { mail.push(Message { to: player.client, text }) }
+  for player in @players {
+    if player.client is some(to) { mail.push(Message { to, text }) }
+  }
 }

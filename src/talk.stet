@@ -5,8 +5,9 @@ import shared_state
 import tasks
 import server/listener
 import ./command { Command }
+import ./game { Illegal }
 import ./lobby { Shared }
-import ./room { ClientId }
+import ./room { ClientId, Refusal }
 
 const max_line_size = 256
 const greeting = "Welcome to The Flooded Forest. Type join ROOM NAME to play, or help.\n"
@@ -50,7 +51,12 @@ pub fn handle_connection(edit connection: listener.Connection) {
     }
 
     if parsed is :quit { return connection.send("Goodbye.\n") }
-    run(visit.id, parsed) catch e { refuse(visit.id, e.advice) }
+    run(visit.id, parsed) catch e {
+      refuse(visit.id, match e {
+        Refusal(reason) => reason.advice
+        Illegal(reason) => reason.advice
+      })
+    }
   }
 }
 
@@ -58,6 +64,8 @@ fn run(id: ClientId, parsed: Command) {
   shared_state.change(Shared, (state, tx) => match parsed {
     :help => state.tell(edit tx, id, command.help)
     :join(room_name, player) => state.join(edit tx, id, room_name, player)
+    :seated(request) => state.ask_room(edit tx, id, request)
+    :leave => state.leave(edit tx, id)
     :quit => {}
   })
 }
