@@ -65,13 +65,20 @@ pub fn Lobby.ask_room(edit self, edit tx: Tx, id: ClientId, request: Request) {
   match request {
     :start(seed) => {
       luck = random.new(Random.bytes(8).load_le64(0))
-      room.start(seed else Random.below(1_000_000), luck, edit mail)
+      room.start(seed else Random.below(1_000_000), luck, Clock.monotonic(), edit mail)
     }
     :look => mail.push(Message { to: id, text: room.look(id) })
     :preview(level) => mail.push(Message { to: id, text: room.preview(level) })
-    :play(move) => room.play(id, move, edit mail)
+    :play(move) => room.play(id, move, Clock.monotonic(), edit mail)
   }
 
+  @deliver(edit tx, mail)
+}
+
+fn Lobby.enforce_clock(edit self, edit tx: Tx, name: Str) {
+  var mail = List<Message>()
+  edit room = @rooms.get_to_edit(name) else return  // Its players may have just left.
+  room.enforce_clock(Clock.monotonic(), edit mail)
   @deliver(edit tx, mail)
 }
 
@@ -79,7 +86,7 @@ fn Lobby.room_of(self, id: ClientId) -> Name { @clients.at(id).room else fail Re
 
 fn Lobby.unseat(edit self, edit tx: Tx, id: ClientId, name: Name) {
   var mail = List<Message>()
-  @rooms.at_to_edit(name).leave(id, edit mail)
+  @rooms.at_to_edit(name).leave(id, Clock.monotonic(), edit mail)
   if @rooms.at(name).is_deserted() { @rooms.remove(name) }
   @clients.at_to_edit(id).room = none
   @deliver(edit tx, mail)
@@ -101,4 +108,20 @@ pub fn Lobby.tell(edit self, edit tx: Tx, id: ClientId, text: Str) {
 
 fn Lobby.deliver(edit self, edit tx: Tx, mail: [Message]) {
   for message in mail { @tell(edit tx, message.to, message.text) }
+}
+
+// Ends overdue turns until it's canceled. A panic in one room doesn't reach the others.
+pub fn run_clock() {
+  while tasks.sleep(1s) is :woke {
+    now = Clock.monotonic()
+    overdue =
+      shared_state.read(Shared, state => state.rooms.keys_where((_, room) => room.is_overdue(now)))
+    for name in overdue {
+      tasks.isolated(
+        () => shared_state.change(Shared, (state, tx) => state.enforce_clock(edit tx, name))
+      ) catch why {
+        Log.line("couldn't end a turn in room {name}: {why}")
+      }
+    }
+  }
 }

@@ -1,7 +1,7 @@
 // These tests run the real main on a simulated network and clock, so a wait takes no time and a
 // race can be repeated.
 import tasks
-import server/scenarios { checkpoint, close, send_sigterm, write_bytes }
+import server/scenarios { checkpoint, close, send_sigterm, wait, write_bytes }
 
 fn with_server(scenario: fn()) {
   scenarios.run(main, settings: ["--listen", "127.0.0.1:8090"], scenario)
@@ -172,5 +172,50 @@ test "a season goes on without a player who disconnects, and ends when all have"
     close(first)
     close(second)
     expect send("cy", "join creek cy\n").contains("Seated: cy.")
+  })
+}
+
+test "a turn lasts two minutes, and nothing but a move winds the clock" with scenarios {
+  with_server(() => {
+    (first, second) = start_season()
+    wait(110s)
+    expect send(first, "take 9\nlook\n").ends_with("> Draft a card: take NUMBER\n")
+    expect receive(second) == ""
+    wait(10s)
+    expect receive(second).starts_with("{first} is out of time.\n{first} takes swim ")
+
+    wait(110s)
+    expect send(second, "take 3\n").starts_with("{second} takes river ")
+    wait(110s)
+    expect receive(second) == ""
+  })
+}
+
+test "a player who never reads or moves can't stop the season" with scenarios {
+  with_server(() => {
+    _ = start_season()
+    var log = "", news = send("ann", "look\n")
+    for _ in 0..100 {
+      if log.contains("The season is over") { break }
+      reply = answer(news)
+      if reply is none { wait(2m) }
+      news = send("ann", reply else "")
+      log.add(news)
+    }
+
+    expect log.contains("The season is over") and log.contains("bob is out of time.")
+    expect not log.contains("ann is out of time.")
+  })
+}
+
+test "a player who falls far behind is dropped, and delays nobody" with scenarios {
+  with_server(() => {
+    seat("creek", ["ann", "bob"])
+    for _ in 0..40 {
+      expect send("ann", "leave\njoin creek ann\n".repeat(60)).count("ann joins.") == 60
+    }
+
+    wait(2m)
+    expect receive("ann") == "bob leaves.\n"
   })
 }

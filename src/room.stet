@@ -9,6 +9,8 @@ import ./season { Round }
 import ./story
 import ./water { Level }
 
+const turn_time = 2m
+
 // Identifies one connection, and is never used again.
 pub type ClientId = Int
 
@@ -38,7 +40,8 @@ fn turn_in(game: Game) -> Turn {
 pub type Room {
   players: List<Player> = [],  // by seat
   game: Game? = none,
-  turn: Turn? = none,  // the last one that the players were prompted for
+  turn: Turn? = none,               // the last one that the players were prompted for
+  deadline: MonotonicTime? = none,  // when that turn runs out
 }
 
 pub fn Room.new() -> Room { Room {} }
@@ -53,26 +56,57 @@ pub fn Room.join(edit self, client: ClientId, name: Name, edit mail: List<Messag
   @announce("{name} joins. {@seating()}", edit mail)
 }
 
-pub fn Room.leave(edit self, client: ClientId, edit mail: List<Message>) {
+pub fn Room.leave(edit self, client: ClientId, now: MonotonicTime, edit mail: List<Message>) {
   seat = @seat_of(client)
   @players[seat].client = none
   @announce("{@players[seat].name} leaves.\n", edit mail)
-  if @game is none { _ = @players.remove(seat) } else if not @is_deserted() { @carry_on(edit mail) }
+  if @game is none {
+    _ = @players.remove(seat)
+  } else if not @is_deserted() {
+    @carry_on(now, edit mail)
+  }
 }
 
-pub fn Room.start(edit self, seed: Seed, take luck: random.Rng, edit mail: List<Message>) {
+pub fn Room.start(
+  edit self,
+  seed: Seed,
+  take luck: random.Rng,
+  now: MonotonicTime,
+  edit mail: List<Message>,
+) {
   if @game is not none { fail Refusal.under_way }
   count = PlayerCount.of(@players.size) else fail Refusal.too_few_players
   game = Game(forest.grow(seed), count, luck)
   @announce(story.board(game, @names()), edit mail)
   @game = game
-  @carry_on(edit mail)
+  @carry_on(now, edit mail)
 }
 
-pub fn Room.play(edit self, client: ClientId, move: Move, edit mail: List<Message>) {
+pub fn Room.play(
+  edit self,
+  client: ClientId,
+  move: Move,
+  now: MonotonicTime,
+  edit mail: List<Message>,
+) {
   if @game is none { fail Refusal.not_started }
   @make_move(@seat_of(client), move, edit mail)
-  @carry_on(edit mail)
+  @carry_on(now, edit mail)
+}
+
+pub fn Room.is_overdue(self, now: MonotonicTime) -> Bool {
+  @deadline is some(deadline) and now >= deadline
+}
+
+// Moves for whoever has let their turn run out.
+pub fn Room.enforce_clock(edit self, now: MonotonicTime, edit mail: List<Message>) {
+  if not @is_overdue(now) { return }
+  for seat in @movers() {
+    @announce("{@players[seat].name} is out of time.\n", edit mail)
+    @make_default_move(seat, edit mail)
+  }
+
+  @carry_on(now, edit mail)
 }
 
 pub fn Room.look(self, client: ClientId) -> Text {
@@ -106,7 +140,7 @@ fn Room.movers(self) -> List<Seat> {
 }
 
 // Moves for any players who have left, and then prompts for the next turn or ends the season.
-fn Room.carry_on(edit self, edit mail: List<Message>) {
+fn Room.carry_on(edit self, now: MonotonicTime, edit mail: List<Message>) {
   loop {
     seat = @movers().first_where(mover => @players[mover].client is none) else break
     @make_default_move(seat, edit mail)
@@ -116,6 +150,7 @@ fn Room.carry_on(edit self, edit mail: List<Message>) {
   turn = turn_in(@running())
   if @turn == turn { return }
   @turn = turn
+  @deadline = now + turn_time
   for seat, player in @players {
     to = player.client else continue
     mail.push(Message { to, text: story.prompt(@running(), seat, @names()) })
@@ -125,6 +160,7 @@ fn Room.carry_on(edit self, edit mail: List<Message>) {
 fn Room.end_season(edit self, edit mail: List<Message>) {
   @game = none
   @turn = none
+  @deadline = none
   @players.retain(player => player.client is not none)
   @announce(@seating(), edit mail)
 }
