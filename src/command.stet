@@ -7,7 +7,13 @@ import ./water { Level }
 // Other players see names, so a name can't hold anything that could pass for the server's words.
 pub type Name = Text where 1 <= it.size <= 16 and it.bytes.all(b => b is 'a'..='z' | '0'..='9')
 
-pub type Command = help | join(room: Name, player: Name) | seated(Request) | leave | quit
+pub type Command =
+  | help
+  | join(room: Name, player: Name)
+  | rejoin(room: Name, code: Text)
+  | seated(Request)
+  | leave
+  | quit
 
 // What a player can ask of the room that they're in.
 pub type Request = start(seed: Seed?) | look | preview(Level) | play(Move)
@@ -24,6 +30,7 @@ pub const help: Text = """
   look             show the board and whose turn it is
   map LEVEL        show the board as it would be with the river at that level
   leave            give up your seat
+  rejoin ROOM CODE get your seat back, with the code that you got when you joined
   help             show this list
   quit             disconnect
 
@@ -35,6 +42,7 @@ pub fn parse(line: [u8]) -> Command fails BadCommand {
   match text.words().list() {
     ["help"] => :help
     ["join", room, player] => :join(parse_name(room), parse_name(player))
+    ["rejoin", room, code] => :rejoin(parse_name(room), code)
     ["leave"] => :leave
     ["quit"] => :quit
     words => :seated(parse_request(words) else fail BadCommand { advice: usage(words) })
@@ -58,6 +66,7 @@ fn parse_request(words: [Str]) -> Request? {
 fn usage(words: [Str]) -> Text {
   match words {
     ["join", ..] => "Type join ROOM NAME, as in: join creek ann"
+    ["rejoin", ..] => "Type rejoin ROOM CODE, with the code that you got when you joined."
     ["start", ..] => "Type start by itself, or with a seed that's 0 or more, as in: start 7"
     ["map", ..] => "Type map and a level from 1 to 7, as in: map 3"
     ["take", ..] => "Type take and the number in a card's brackets, as in: take 1"

@@ -1,5 +1,6 @@
 // The state that all connections share: the rooms, and what each client has yet to be sent. A
 // change runs on a draft, so one that is refused or panics leaves the state as it was.
+import codec
 import random
 import shared_state { SharedState, Table, Tx, Visitor }
 import tasks
@@ -48,7 +49,22 @@ pub fn Lobby.disconnect(edit self, edit tx: Tx, id: ClientId) {
 pub fn Lobby.join(edit self, edit tx: Tx, id: ClientId, room_name: Name, player: Name) {
   if @clients.at(id).room is not none { fail Refusal.already_seated }
   var mail = List<Message>()
-  @rooms.get_or_insert(room_name, Room()).join(id, player, edit mail)
+  code = codec.hex(Random.bytes(16))
+  @rooms.get_or_insert(room_name, Room()).join(id, player, code, edit mail)
+  @clients.at_to_edit(id).room = room_name
+  @tell(edit tx, id, "If you're cut off, reconnect and type: rejoin {room_name} {code}\n")
+  @deliver(edit tx, mail)
+}
+
+pub fn Lobby.rejoin(edit self, edit tx: Tx, id: ClientId, room_name: Name, code: Str) {
+  if @clients.at(id).room is not none { fail Refusal.already_seated }
+  var mail = List<Message>()
+  edit room = @rooms.get_to_edit(room_name) else fail Refusal.no_such_seat
+  if room.rejoin(id, code, edit mail) is some(displaced) {
+    @clients.at_to_edit(displaced).room = none
+    @tell(edit tx, displaced, "Another connection has taken your seat, using your code.\n")
+  }
+
   @clients.at_to_edit(id).room = room_name
   @deliver(edit tx, mail)
 }

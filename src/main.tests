@@ -23,6 +23,12 @@ fn seat(room: Str, players: [Str]) {
   for player in players { _ = receive(player) }
 }
 
+// The command that the reply to a join offers for getting that seat back.
+fn rejoin_line(reply: Str) -> Text {
+  rest = reply.cut_text("reconnect and type: ").1 else panic("no code was given")
+  rest.cut('\n').0
+}
+
 // Seats ann and bob and starts a season. Returns their names in the order of the first draft.
 fn start_season() -> (Text, Text) {
   seat("creek", ["ann", "bob"])
@@ -60,7 +66,12 @@ fn play_out(players: [Str]) -> Text {
 test "players see who comes and goes in their own room" with scenarios {
   with_server(() => {
     expect receive("ann").starts_with("Welcome to The Flooded Forest.")
-    expect send("ann", "join creek ann\r\n") == "ann joins. Seated: ann. Wait for a friend.\n"
+    reply = send("ann", "join creek ann\r\n")
+    expect reply == """
+      If you're cut off, reconnect and type: {rejoin_line(reply)}
+      ann joins. Seated: ann. Wait for a friend.
+
+      """
     seat("lake", ["cy"])
     seat("creek", ["bob"])
     expect receive("ann") == "bob joins. Seated: ann, bob. Type start to begin.\n"
@@ -217,5 +228,34 @@ test "a player who falls far behind is dropped, and delays nobody" with scenario
 
     wait(2m)
     expect receive("ann") == "bob leaves.\n"
+  })
+}
+
+test "only a player's own code gets their seat back" with scenarios {
+  with_server(() => {
+    rejoin = rejoin_line(send("ann", "join creek ann\n"))
+    expect not send("bob", "join creek bob\nstart 7\n").contains(rejoin)
+    close("ann")
+    _ = receive("eve")
+    for guess in ["rejoin creek {"0".repeat(32)}", rejoin.replace("creek", "lake")] {
+      expect send("eve", "{guess}\n") == "! No seat in that room has that code.\n"
+    }
+
+    expect send("bob", "{rejoin}\n").ends_with("! You already have a seat.\n")
+    expect send("ann", "{rejoin}\n").contains("ann is back.\n\n== Round 1 of 7")
+    expect play_out(["ann", "bob"]).contains("Seated: ann, bob.")
+  })
+}
+
+test "when several connections rejoin at once, one ends up with the seat" with scenarios {
+  with_server(() => {
+    rejoin = rejoin_line(send("c0", "join creek ann\n"))
+    _ = send("bob", "join creek bob\nstart 7\n")
+    _ = simulate(only: [], () => tasks.map_index(2, i => send("c{i + 1}", "{rejoin}\n")))
+    expect receive("c0").ends_with("Another connection has taken your seat, using your code.\n")
+    close("c0")
+    replies = tasks.map_index(2, i => send("c{i + 1}", "look\n"))
+    expect replies.count(reply => reply.contains("! Take a seat first")) == 1
+    expect not receive("bob").contains("ann leaves")
   })
 }

@@ -1,6 +1,7 @@
 // One room: its seats, and the season that's being played there. A room does no input or output.
 // It adds what it has to say to a list of messages, which the lobby delivers.
 import random
+import sha256
 import ./chart
 import ./command { Name }
 import ./forest { Seed }
@@ -21,13 +22,15 @@ pub table Refusal | advice: Str {
   not_seated      | "Take a seat first: join ROOM NAME"
   room_full       | "That room is full."
   name_taken      | "Someone in that room has that name."
+  no_such_seat    | "No seat in that room has that code."
   too_few_players | "A season needs at least two players."
   under_way       | "A season is already under way in that room."
   not_started     | "No season is under way. Type start to begin one."
 }
 
 // A player who leaves during a season has no client, but their dolphin stays until it's over.
-data Player { name: Name, client: ClientId? }
+// Whoever knows the secret `code` can take the seat.
+data Player { name: Name, client: ClientId?, code: Text }
 
 // Tells one turn from the next. All of a round's says are one turn, which is no single seat's.
 data Turn { round: Round, phase: Phase, seat: Seat? }
@@ -48,12 +51,22 @@ pub fn Room.new() -> Room { Room {} }
 
 pub fn Room.is_deserted(self) -> Bool { @players.all(player => player.client is none) }
 
-pub fn Room.join(edit self, client: ClientId, name: Name, edit mail: List<Message>) {
+pub fn Room.join(edit self, client: ClientId, name: Name, code: Str, edit mail: List<Message>) {
   if @game is not none { fail Refusal.under_way }
   if @players.size >= max_players { fail Refusal.room_full }
   if @players.any(player => player.name == name) { fail Refusal.name_taken }
-  @players.push(Player { name, client })
+  @players.push(Player { name, client, code })
   @announce("{name} joins. {@seating()}", edit mail)
+}
+
+// Returns the client that had the seat until now, since a dead connection can go unnoticed a while.
+pub fn Room.rejoin(edit self, client: ClientId, code: Str, edit mail: List<Message>) -> ClientId? {
+  seat = @players.find_where(player => sha256.constant_time_eq(player.code, code))
+    else fail Refusal.no_such_seat
+  displaced = replace(edit @players[seat].client, client)
+  @announce("{@players[seat].name} is back.\n", edit mail)
+  mail.push(Message { to: client, text: @look(client) })
+  displaced
 }
 
 pub fn Room.leave(edit self, client: ClientId, now: MonotonicTime, edit mail: List<Message>) {

@@ -64,6 +64,7 @@ fn run(id: ClientId, parsed: Command) {
   shared_state.change(Shared, (state, tx) => match parsed {
     :help => state.tell(edit tx, id, command.help)
     :join(room_name, player) => state.join(edit tx, id, room_name, player)
+    :rejoin(room_name, code) => state.rejoin(edit tx, id, room_name, code)
     :seated(request) => state.ask_room(edit tx, id, request)
     :leave => state.leave(edit tx, id)
     :quit => {}
