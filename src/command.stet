@@ -9,6 +9,8 @@ pub type Name = Text where 1 <= it.size <= 16 and it.bytes.all(b => b is 'a'..='
 
 pub type Command =
   | help
+  | rules
+  | rooms
   | join(room: Name, player: Name)
   | rejoin(room: Name, code: Text)
   | seated(Request)
@@ -20,7 +22,11 @@ pub type Request = start(seed: Seed?) | look | preview(Level) | play(Move)
 
 pub data BadCommand { advice: Text }
 
+pub const rules: Str = embed "rules.txt"
+
 pub const help: Text = """
+  rules            explain the game
+  rooms            list the rooms that have a free seat
   join ROOM NAME   take a seat in a room, which is opened if it's new
   start [SEED]     begin a season, once two to four players are seated
   take NUMBER      draft a card
@@ -30,7 +36,7 @@ pub const help: Text = """
   look             show the board and whose turn it is
   map LEVEL        show the board as it would be with the river at that level
   leave            give up your seat
-  rejoin ROOM CODE get your seat back, with the code that you got when you joined
+  rejoin ROOM CODE get your seat back, with the code from when you joined
   help             show this list
   quit             disconnect
 
@@ -41,6 +47,8 @@ pub fn parse(line: [u8]) -> Command fails BadCommand {
   text = line.utf8_lossy().lower_ascii()
   match text.words().list() {
     ["help"] => :help
+    ["rules"] => :rules
+    ["rooms"] => :rooms
     ["join", room, player] => :join(parse_name(room), parse_name(player))
     ["rejoin", room, code] => :rejoin(parse_name(room), code)
     ["leave"] => :leave

@@ -10,6 +10,9 @@ import ./room { ClientId, Message, Refusal, Room }
 // A client that falls further behind than this is disconnected.
 pub const max_outbox_size = 64 << 10
 
+// This keeps the list of rooms well within an outbox.
+const max_rooms_listed = 100
+
 // Derive this from a client's id to wait for that client's output.
 pub const output_added = tasks.Notify.new()
 
@@ -44,6 +47,18 @@ pub fn Lobby.disconnect(edit self, edit tx: Tx, id: ClientId) {
   client = @clients.get(id) else return  // A cleanup runs again if it's interrupted.
   if client.room is some(name) { @unseat(edit tx, id, name) }
   @clients.remove(id)
+}
+
+pub fn Lobby.list_rooms(self) -> Text {
+  names = @rooms.keys_where((_, room) => room.has_free_seat()).sorted()
+  if names.is_empty() { return "No room has a free seat. Open one: join ROOM NAME\n" }
+  var text = ""
+  for name in names.first_items(max_rooms_listed) {
+    text.add("Room {name}: {@rooms.at(name).names().join(", ")}\n")
+  }
+
+  if names.size > max_rooms_listed { text.add("And {names.size - max_rooms_listed} more.\n") }
+  text
 }
 
 pub fn Lobby.join(edit self, edit tx: Tx, id: ClientId, room_name: Name, player: Name) {

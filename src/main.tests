@@ -259,3 +259,15 @@ test "when several connections rejoin at once, one ends up with the seat" with s
     expect not receive("bob").contains("ann leaves")
   })
 }
+
+test "a newcomer can read the rules and find a room with a free seat" with scenarios {
+  with_server(() => {
+    expect send("eve", "rules\n").contains("Catch the most fish")
+    expect send("eve", "rooms\n") == "No room has a free seat. Open one: join ROOM NAME\n"
+    _ = start_season()
+    seat("full", ["a", "b", "c", "d"])
+    seat("lake", ["cy", "di"])
+    seat("bay", ["flo"])
+    expect send("eve", "rooms\n") == "Room bay: flo\nRoom lake: cy, di\n"
+  })
+}

@@ -51,6 +51,8 @@ pub fn Room.new() -> Room { Room {} }
 
 pub fn Room.is_deserted(self) -> Bool { @players.all(player => player.client is none) }
 
+pub fn Room.has_free_seat(self) -> Bool { @game is none and @players.size < max_players }
+
 pub fn Room.join(edit self, client: ClientId, name: Name, code: Str, edit mail: List<Message>) {
   if @game is not none { fail Refusal.under_way }
   if @players.size >= max_players { fail Refusal.room_full }
@@ -178,7 +180,7 @@ fn Room.end_season(edit self, edit mail: List<Message>) {
   @announce(@seating(), edit mail)
 }
 
-fn Room.names(self) -> List<Text> { @players.map(player => player.name) }
+pub fn Room.names(self) -> List<Text> { @players.map(player => player.name) }
 
 fn Room.seating(self) -> Text {
   next = if @players.size >= game.min_players { "Type start to begin" } else { "Wait for a friend" }

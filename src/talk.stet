@@ -10,7 +10,7 @@ import ./lobby { Shared }
 import ./room { ClientId, Refusal }
 
 const max_line_size = 256
-const greeting = "Welcome to The Flooded Forest. Type join ROOM NAME to play, or help.\n"
+const greeting = "Welcome to The Flooded Forest. Type rules, help, or join ROOM NAME.\n"
 
 pub const options: listener.Options = listener.Options {
   idle_timeout: 30m,  // A player may wait a long time for friends.
@@ -63,6 +63,8 @@ pub fn handle_connection(edit connection: listener.Connection) {
 fn run(id: ClientId, parsed: Command) {
   shared_state.change(Shared, (state, tx) => match parsed {
     :help => state.tell(edit tx, id, command.help)
+    :rules => state.tell(edit tx, id, command.rules)
+    :rooms => state.tell(edit tx, id, state.list_rooms())
     :join(room_name, player) => state.join(edit tx, id, room_name, player)
     :rejoin(room_name, code) => state.rejoin(edit tx, id, room_name, code)
     :seated(request) => state.ask_room(edit tx, id, request)
