@@ -92,3 +92,85 @@ test "default moves finish a season, after which nobody has a turn" (
   expect game.leaders().size == players  // They all stayed in the river together.
   for seat in 0..players { expect game.play(seat, :stay) fails :not_your_turn }
 }
+
+// A plain model of the water, written from the spec. It calls none of the game's code, and returns
+// the number of steps to each square that's connected to `start`.
+fn model_steps(heights: [Int], level: Int, start: Int) -> Map<Int, Int> {
+  var steps = Map<Int, Int>(), queue = Deque<(Int, Int, Int)>()
+  queue.push_back((start % 12, start / 12, 0))
+  while queue.pop_front() is some((x, y, taken)) {
+    square = y * 12 + x
+    if x < 0 or x >= 12 or y < 0 or y >= 9 { continue }
+    if heights[square] >= level or steps.has(square) { continue }
+    steps[square] = taken
+    for (dx, dy) in [(1, 0), (-1, 0), (0, 1), (0, -1)] {
+      queue.push_back((x + dx, y + dy, taken + 1))
+    }
+  }
+
+  steps
+}
+
+// Tries random moves of the right kind until one is accepted, and checks each answer to a swim.
+fn Game.play_at_random(edit self, edit rng: random.Rng, edit said: Int) -> List<Event> {
+  heights: List<Int> = @floor.heights.map(height => Int(height))
+  loop {
+    seat = rng.choice(@waiting) else panic("somebody is always to move")
+    move: Move = match @phase {
+      :draft => :draft(rng.between(0, 6))
+      :swim => :swim(rng.below(square_count))
+      :say | :over => :say(rng.between(-3, 3))
+    }
+
+    var is_allowed: Bool? = none
+    if move is :swim(end) {
+      limit = if @card_of(seat) is :swim(steps) { steps } else { 3 }
+      needed = model_steps(heights, @level, @dolphins[seat].square).get(end)
+      is_allowed = seat == @waiting[0] and needed is some(steps) and steps <= limit
+    }
+
+    events = @play(seat, move) catch _ {
+      expect is_allowed != true
+      continue
+    }
+
+    expect is_allowed != false
+    if move is :say(amount) { said += amount }
+    return events
+  }
+}
+
+test "random seasons agree with a plain model" (seed: u32, players: PlayerCount) {
+  var game = Game(forest.grow(seed), players, random.new(seed)), rng = random.stream(seed, 1)
+  heights: List<Int> = game.floor.heights.map(height => Int(height))
+  for natural in [3, 6, 4, 7, 3, 6, 2] {
+    start = copy game
+    expect start.order.map(seat => start.dolphins[seat].caught).is_sorted()
+    var said = 0, outlook = game.outlook()
+    while game.round == start.round and game.phase is not :over {
+      expect game.level == start.level and game.fish == start.fish
+      outlook = game.outlook()
+      _ = game.play_at_random(edit rng, edit said)
+    }
+
+    expect game.level == (natural + said).clamp(1, 7)
+    expect outlook.0 <= game.level <= outlook.1
+    for seat, dolphin in game.dolphins {
+      pool = model_steps(heights, game.level, dolphin.square)
+      hunters = game.dolphins.count(other => pool.has(other.square))
+      share = if pool.is_empty() {
+        0
+      } else {
+        pool.keys().sum(square => start.fish[square]) / hunters
+      }
+
+      expect dolphin.caught == start.dolphins[seat].caught + share
+      expect game.is_stranded(seat) == pool.is_empty()
+    }
+  }
+
+  expect game.phase == :over
+  for seat, dolphin in game.dolphins {
+    expect game.leaders().has(seat) == game.dolphins.all(other => other.caught <= dolphin.caught)
+  }
+}
