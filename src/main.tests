@@ -146,7 +146,7 @@ test "a round goes from the draft to the hunt" with scenarios {
     expect send(second, "stay\n").contains("> Move the river from level 3")
 
     news = send(second, "river -1\n")
-    expect news.contains("The river falls to 2 (season 3, {second} -1).\n")
+    expect news.contains("The river falls to 2 (3 by itself, {second} -1).\n")
     expect news.contains("{first} is stranded, and catches nothing.\n")
     expect news.contains("{second} hunts alone")
     expect news.contains("is {first}, at c5 with 0 fish, stranded\n")

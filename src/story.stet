@@ -18,7 +18,7 @@ pub fn event(happened: Event, game: Game, names: [Text]) -> Text {
     :had_say(seat) => "{names[seat]} has had a say.\n"
     :river_moved(before, natural, says, after) => {
       told = says.map(say => "{names[say.seat]} {signed(say.amount)}").join(", ")
-      "The river {movement(before, after)} (season {natural}, {told}).\n"
+      "The river {movement(before, after)} ({natural} by itself, {told}).\n"
     }
     :hunted(hauls) => game.seats().map(seat => haul_line(names[seat], hauls[seat])).join("")
     :season_ended => final_scores(game, names)

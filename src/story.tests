@@ -13,7 +13,8 @@ expect told(:swam(1, 13, 13)) == "bob stays at b2.\n"
 
 test "the river's move shows every say" {
   says: List<Say> = [Say { seat: 1, amount: 2 }, Say { seat: 0, amount: -1 }]
-  expect told(:river_moved(6, 3, says, 4)) == "The river falls to 4 (season 3, bob +2, ann -1).\n"
+  expect told(:river_moved(6, 3, says, 4))
+    == "The river falls to 4 (3 by itself, bob +2, ann -1).\n"
 }
 
 test "a hunt shows how each catch was worked out" {
