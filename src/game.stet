@@ -4,7 +4,7 @@ import random
 import ./cards { Card }
 import ./forest { Forest }
 import ./grid { Square, square_count }
-import ./hunt { Fish, Haul }
+import ./hunt { Fish, Haul, fair_share }
 import ./season { Round }
 import ./water { Area, Level, can_swim }
 
@@ -76,9 +76,13 @@ pub fn Game.new(take floor: Forest, players: PlayerCount, take luck: random.Rng)
 
 pub fn Game.seats(self) -> List<Seat> { List.filled_by(@dolphins.size, seat => seat) }
 
+fn Game.squares(self) -> List<Square> { @dolphins.map(dolphin => dolphin.square) }
+
 pub fn Game.wet(self) -> Area { water.flood(@floor.heights, @level) }
 
 pub fn Game.is_stranded(self, seat: Seat) -> Bool {
+  claim result == not @wet()[@dolphins[seat].square]
+
   @floor.heights[@dolphins[seat].square] >= @level
 }
 
@@ -129,7 +133,16 @@ pub fn Game.play(edit self, seat: Seat, move: Move) -> List<Event> fails Illegal
     if succeeds and other == seat and move is :swim(end) {
       old @phase is :swim and @dolphins[other].square == end
     } else {
-      @dolphins[other].square == before.square or (old self).is_stranded(other)
+      @dolphins[other].square == before.square or not (old self).wet()[before.square]
+    }
+  }
+
+  // A catch grows only as a round ends, by a fair share of the dolphin's pool at the new level.
+  claim if succeeds {
+    is_round_over = @round != old @round or @phase is :over
+    every other, dolphin in @dolphins {
+      dolphin.caught - (old @dolphins)[other].caught
+        == if is_round_over { fair_share(@wet(), dolphin.square, @squares(), old @fish) } else { 0 }
     }
   }
 
@@ -244,7 +257,7 @@ fn Game.move_river(edit self) -> Event {
 }
 
 fn Game.hunt(edit self) -> List<Haul> {
-  hauls = hunt.hunt(@wet(), @dolphins.map(dolphin => dolphin.square), edit @fish)
+  hauls = hunt.hunt(@wet(), @squares(), edit @fish)
   for seat, haul in hauls { @dolphins[seat].caught += haul.caught }
   hauls
 }
