@@ -3,6 +3,7 @@
 ## Open questions
 SPEC.md is a short brief. These are the readings that were chosen, for the owner to confirm.
 - **Does one card offer both a swim and a say?** Here a card is one or the other. A river card still allows a short swim, so that its holder can get off a shallow square.
+- **Do says carry over?** No. Each round's says are added to that round's level in the season. When they carried over in trial games, players held the river high, the forest became one pool and most games were tied.
 - **What does stranding cost?** One hunt and one swim. The dolphin is then carried to the river, since otherwise a falling river would put a player out for the rest of the season.
 - **What happens to fish whose square dries out?** They wait in a puddle, in no pool, until the water returns.
 - **Where do more fish come from?** A dolphin that's alone empties its pool, so new shoals arrive each round.
@@ -15,3 +16,17 @@ SPEC.md is a short brief. These are the readings that were chosen, for the owner
 5. Nobody moves for me while I'm here and in time, nobody moves out of turn, and a refused move changes nothing.
 6. Nobody learns my say in the river until all the says are in.
 7. A player who leaves, stalls or stops reading can't keep the others from finishing the season.
+
+## Other rules
+src/rules.txt has the rules as players read them. These are the rest.
+- A seed sets only the forest floor. Cards, shoals and ties in the order of play are drawn afresh each season, so nobody can foresee them.
+- All dolphins start on the same river square. They may share squares and swim past each other.
+- A round offers one more card than there are players. Half the players' number, rounded up, are swims of 8 to 14 steps, and the rest are says of 1 or 2.
+- When the season's level is lower than the last round's, 5 to 15 fish arrive in each of up to one more hollow than there are players, and otherwise in just one. The river gets 1 to 3 each round.
+- Players with the same largest catch share the win.
+- The dolphin of a player who has left keeps hunting and can win. Its moves are made at once, without waiting for the clock.
+- A rejoin code works until the seat is given up: at once on leaving between seasons, and otherwise when the season ends. It also takes the seat from a connection that's still open.
+- Nobody can join a season that's under way, and anyone seated can start one. A room and its season end when its last player leaves.
+- Names of rooms and players are 1 to 16 ASCII letters or digits, and capitals are lowered.
+- `rooms` lists the first 100 in alphabetical order, and counts the rest.
+- A connection is closed after 30 minutes of silence, a minute's pause within a line, a line over 256 bytes, a minute of not reading, or 64 KB of output that's waiting to be sent.
