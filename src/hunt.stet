@@ -79,8 +79,6 @@ pub fn count_fish(pool: Area, fish: Fish) -> Size {
 
   var total = 0
   for square in 0..square_count {
-    invariant total == fish_before(pool, fish, square)
-
     if pool[square] { total += fish[square] }
   }
 
@@ -141,9 +139,6 @@ pub proof fn shares_agree(wet: Area, a: Square, b: Square, dolphins: [Square], f
   prove every end in 0..square_count { is_connected(wet, a, end) == is_connected(wet, b, end) } by {
     water.pools_agree(wet, a, b, end)
   }
-
-  prove pool_fish(wet, a, fish) == pool_fish(wet, b, fish)
-  prove pool_hunters(wet, a, dolphins) == pool_hunters(wet, b, dolphins)
 }
 
 // What's taken from the hunter's pool comes out of no other.
@@ -168,14 +163,13 @@ proof fn one_pool_changes(
     prove every end in 0..square_count { is_connected(wet, start, end) == pool[end] } by {
       water.pools_agree(wet, start, hunter, end)
     }
-
-    prove pool_fish(wet, start, before) == fish_before(pool, before, square_count)
-    prove pool_fish(wet, start, after) == fish_before(pool, after, square_count)
   } else {
     prove every end in 0..square_count {
       if is_connected(wet, start, end) and pool[end] { false }
     } by {
       water.dry_squares_have_no_pool(wet, hunter)
+
+      // A square in both pools would connect `start` to the hunter.
       water.pools_agree(wet, start, end, hunter)
       water.pools_agree(wet, hunter, end, hunter)
     }

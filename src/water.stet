@@ -58,7 +58,6 @@ pub fn pool_at(wet: Area, start: Square) -> Area {
   var area = reach(wet, start, 0)
   spec var steps = Steps { count: 0 }
   loop {
-    invariant steps.count >= 0
     invariant every end in 0..square_count { area[end] == can_swim(wet, start, end, steps.count) }
 
     wider = spread(wet, start, area)
@@ -83,8 +82,6 @@ fn spread(wet: Area, start: Square, area: Area) -> Area {
 
   var wider: Area = [false; square_count]
   for end in 0..square_count {
-    invariant every done in 0..end { wider[done] == is_next(wet, start, area, done) }
-
     wider[end] = wet[end] and (end == start or grid.neighbors(end).any(via => area[via]))
   }
 
@@ -121,7 +118,6 @@ pub proof fn pools_agree(wet: Area, a: Square, b: Square, end: Square) {
     }
   } by {
     swims_join(wet, a, b, end, there.count, on.count)
-    connects(wet, a, end, Steps { count: there.count + on.count })
   }
 
   prove every there: Steps, on: Steps {
@@ -131,12 +127,7 @@ pub proof fn pools_agree(wet: Area, a: Square, b: Square, end: Square) {
   } by {
     swims_reverse(wet, a, b, there.count)
     swims_join(wet, b, a, end, there.count, on.count)
-    connects(wet, b, end, Steps { count: there.count + on.count })
   }
-}
-
-proof fn connects(wet: Area, start: Int, end: Int, steps: Steps) {
-  claim if can_swim(wet, start, end, steps.count) { is_connected(wet, start, end) }
 }
 
 proof fn swims_join(wet: Area, a: Int, b: Int, c: Int, first: Int, second: Int) {
@@ -184,8 +175,6 @@ proof fn swims_reverse(wet: Area, start: Int, end: Int, steps: Int) {
       }
     } by {
       swims_reverse(wet, start, via, steps - 1)
-      prove can_swim(wet, end, end, 0)
-      prove can_swim(wet, end, via, 1)
       swims_join(wet, end, via, start, 1, steps - 1)
     }
   }
@@ -196,7 +185,6 @@ pub proof fn dry_squares_have_no_pool(wet: Area, start: Square) {
   claim is_connected(wet, start, start) == wet[start]
   claim every end in 0..square_count { wet[start] or not is_connected(wet, start, end) }
 
-  connects(wet, start, start, Steps { count: 0 })
   prove every end in 0..square_count, steps: Steps {
     if can_swim(wet, start, end, steps.count) { wet[start] }
   } by {
