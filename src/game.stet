@@ -76,9 +76,18 @@ pub fn Game.new(take floor: Forest, players: PlayerCount, take luck: random.Rng)
 
 pub fn Game.seats(self) -> List<Seat> { List.filled_by(@dolphins.size, seat => seat) }
 
-fn Game.squares(self) -> List<Square> { @dolphins.map(dolphin => dolphin.square) }
+fn Game.squares(self) -> List<Square> {
+  claim result.size == @dolphins.size
+  claim every seat, dolphin in @dolphins { result[seat] == dolphin.square }
 
-pub fn Game.wet(self) -> Area { water.flood(@floor.heights, @level) }
+  @dolphins.map(dolphin => dolphin.square)
+}
+
+pub fn Game.wet(self) -> Area {
+  claim every square in 0..square_count { result[square] == (@floor.heights[square] < @level) }
+
+  water.flood(@floor.heights, @level)
+}
 
 pub fn Game.is_stranded(self, seat: Seat) -> Bool {
   claim result == not @wet()[@dolphins[seat].square]
@@ -151,6 +160,10 @@ pub fn Game.play(edit self, seat: Seat, move: Move) -> List<Event> fails Illegal
   @waiting.retain(other => other != seat)
   if @waiting.is_empty() and @phase is :draft { @begin_swims(edit events) }
   if @waiting.is_empty() and @phase is :swim { @begin_says() }
+
+  // Nothing so far has touched a fish. Saying so keeps the proof about catches quick.
+  prove @fish == old @fish and @round == old @round
+  prove every other, dolphin in @dolphins { dolphin.caught == (old @dolphins)[other].caught }
   if @waiting.is_empty() { @end_round(edit events) }
   events
 }
@@ -237,6 +250,12 @@ fn Game.begin_says(edit self) {
 }
 
 fn Game.end_round(edit self, edit events: List<Event>) {
+  claim @squares() == (old self).squares()
+  claim every seat, dolphin in @dolphins {
+    dolphin.caught - (old @dolphins)[seat].caught
+      == fair_share(@wet(), dolphin.square, @squares(), old @fish)
+  }
+
   events.push(@move_river())
   events.push(:hunted(@hunt()))
   if @round == season.rounds {
