@@ -167,11 +167,8 @@ proof fn one_pool_changes(
     prove every end in 0..square_count {
       if is_connected(wet, start, end) and pool[end] { false }
     } by {
-      water.dry_squares_have_no_pool(wet, hunter)
-
       // A square in both pools would connect `start` to the hunter.
       water.pools_agree(wet, start, end, hunter)
-      water.pools_agree(wet, hunter, end, hunter)
     }
   }
 }
