@@ -9,6 +9,8 @@ pub type Card =
   | river(say: Size)  // Its holder may move the river up or down by as much as this.
 
 pub fn Card.steps(self) -> Size {
+  claim result == if self is :swim(steps) { steps } else { 3 }
+
   match self {
     :swim(steps) => steps
     :river(_) => short_swim
@@ -16,6 +18,8 @@ pub fn Card.steps(self) -> Size {
 }
 
 pub fn Card.say(self) -> Size {
+  claim result == if self is :river(say) { say } else { 0 }
+
   match self {
     :swim(_) => 0
     :river(say) => say

@@ -65,6 +65,44 @@ pub type Game {
 }
   // Every fish that has arrived is either on the board or in one dolphin's catch.
   claim @fish.sum() + @dolphins.sum(dolphin => dolphin.caught) == @fish_arrived
+  claim every seat in @order + @waiting { seat < @dolphins.size }
+  // No say carries over to another round.
+  claim @phase is :say or @says.is_empty()
+  // Each say is within its player's card, and nobody has two.
+  claim every say in @says {
+    is_within(say.amount, @dolphins.get(say.seat)?.card) and not @waiting.has(say.seat)
+  }
+  claim every seat in 0..@dolphins.size { @says.count(say => say.seat == seat) <= 1 }
+
+// A move has to be made in turn, and be of the kind that the phase is for.
+spec fn is_legal(game: Game, seat: Int, move: Move) -> Bool {
+  dolphin = game.dolphins.get(seat) else return false
+  is_next = game.waiting.first() == seat
+  match move {
+    :draft(number) =>
+      game.phase is :draft and is_next and game.offer.get(number - 1) is some(some(_))
+    :swim(end) => game.phase is :swim
+      and is_next
+      and dolphin.card is some(card)
+      and can_swim(game.wet(), dolphin.square, end, card.steps())
+    :stay => game.phase is :swim and is_next
+    :say(amount) =>
+      game.phase is :say and game.waiting.has(seat) and is_within(amount, dolphin.card)
+  }
+}
+
+spec fn is_within(amount: Int, card: Card?) -> Bool {
+  card is some(held) and -held.say() <= amount <= held.say()
+}
+
+spec fn ends_round(before: Game, after: Game) -> Bool {
+  after.round != before.round or after.phase is :over
+}
+
+// Where a round leaves the river, when its says add up to `total`.
+spec fn due_level(round: Round, total: Int) -> Int {
+  min(max(season.natural_level(round) + total, 1), 7)
+}
 
 // Players see the forest's seed, so cards and shoals come from `luck`, which they don't.
 pub fn Game.new(take floor: Forest, players: PlayerCount, take luck: random.Rng) -> Game {
@@ -101,6 +139,8 @@ pub fn Game.is_turn_of(self, seat: Seat) -> Bool {
 }
 
 pub fn Game.card_of(self, seat: Seat) -> Card {
+  claim @dolphins[seat].card == result
+
   @dolphins[seat].card else panic("every player has a card once the draft is over")
 }
 
@@ -128,13 +168,7 @@ pub fn Game.default_move(self) -> Move {
 
 pub fn Game.play(edit self, seat: Seat, move: Move) -> List<Event> fails Illegal {
   claim if fails { identical(self, old self) }
-  claim if succeeds { (old self).is_turn_of(seat) }
-
-  // A swim is allowed just when there's a way through the water that's short enough for the card.
-  claim if move is :swim(end) and (old self).is_turn_of(seat) and old @phase is :swim {
-    start = (old @dolphins)[seat].square
-    succeeds == can_swim((old self).wet(), start, end, (old self).card_of(seat).steps())
-  }
+  claim succeeds == is_legal(old self, seat, move)
 
   // A dolphin that's in the water moves only by its own player's swim, and to where that says.
   claim @dolphins.size == (old @dolphins).size
@@ -146,9 +180,19 @@ pub fn Game.play(edit self, seat: Seat, move: Move) -> List<Event> fails Illegal
     }
   }
 
+  // The river moves only as a round ends, to the season's level plus that round's says.
+  claim if succeeds {
+    said = if move is :say(amount) { old @says + [Say { seat, amount }] } else { old @says }
+    if ends_round(old self, self) {
+      @level == due_level(old @round, said.sum(say => say.amount)) and @says.is_empty()
+    } else {
+      @level == old @level and @says == said
+    }
+  }
+
   // A catch grows only as a round ends, by a fair share of the dolphin's pool at the new level.
   claim if succeeds {
-    is_round_over = @round != old @round or @phase is :over
+    is_round_over = ends_round(old self, self)
     every other, dolphin in @dolphins {
       dolphin.caught - (old @dolphins)[other].caught
         == if is_round_over { fair_share(@wet(), dolphin.square, @squares(), old @fish) } else { 0 }
@@ -157,7 +201,6 @@ pub fn Game.play(edit self, seat: Seat, move: Move) -> List<Event> fails Illegal
 
   if @refusal(seat, move) is some(reason) { fail reason }
   var events: List<Event> = [@apply(seat, move)]
-  @waiting.retain(other => other != seat)
   if @waiting.is_empty() and @phase is :draft { @begin_swims(edit events) }
   if @waiting.is_empty() and @phase is :swim { @begin_says() }
 
@@ -169,6 +212,8 @@ pub fn Game.play(edit self, seat: Seat, move: Move) -> List<Event> fails Illegal
 }
 
 fn Game.refusal(self, seat: Seat, move: Move) -> Illegal? {
+  claim (result is none) == is_legal(self, seat, move)
+
   if not @is_turn_of(seat) { return :not_your_turn }
   match (@phase, move) {
     (:draft, :draft(number)) => {
@@ -196,6 +241,9 @@ fn Game.swim_refusal(self, seat: Seat, end: Square) -> Illegal? {
 }
 
 fn Game.apply(edit self, seat: Seat, move: Move) -> Event {
+  proved require is_legal(self, seat, move)
+
+  @waiting.retain(other => other != seat)
   start = @dolphins[seat].square
   match move {
     :draft(number) => {
@@ -215,6 +263,8 @@ fn Game.apply(edit self, seat: Seat, move: Move) -> Event {
 }
 
 fn Game.begin_round(edit self) {
+  proved require @says.is_empty()
+
   for shoal in season.shoals(@round, @floor, @dolphins.size, edit @luck) {
     @fish[shoal.square] += shoal.fish
     @fish_arrived += shoal.fish
@@ -234,6 +284,8 @@ fn Game.begin_round(edit self) {
 
 // A stranded dolphin loses its swim, and is carried to the river instead.
 fn Game.begin_swims(edit self, edit events: List<Event>) {
+  proved require @phase is :draft
+
   @phase = :swim
   @waiting = @order.filter(seat => not @is_stranded(seat))
   for seat in 0..@dolphins.size {
@@ -245,6 +297,8 @@ fn Game.begin_swims(edit self, edit events: List<Event>) {
 }
 
 fn Game.begin_says(edit self) {
+  proved require @phase is :swim
+
   @phase = :say
   @waiting = @order.filter(seat => @card_of(seat).say() > 0)
 }

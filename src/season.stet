@@ -14,7 +14,11 @@ const natural_levels: [Level; rounds + 1] = [6, 3, 6, 4, 7, 3, 6, 2]
 
 pub const opening_level: Level = natural_levels[0]
 
-pub fn natural_level(round: Round) -> Level { natural_levels[round] }
+pub fn natural_level(round: Round) -> Level {
+  claim result == [3, 6, 4, 7, 3, 6, 2][round - 1]  // as rules.txt promises
+
+  natural_levels[round]
+}
 
 // The level that a round ends on, when its says add up to `total`.
 pub fn level_after(round: Round, total: Int) -> Level {
