@@ -19,6 +19,9 @@ pub data Forest {
 }
 
 pub fn grow(seed: Seed) -> Forest {
+  // So the river is under water at every level, and a dolphin that's carried there can swim.
+  claim every square in result.river { result.heights[square] == 0 }
+
   var rng = random.new(seed)
   river = wind_river(edit rng)
   hollows = place_hollows(river, edit rng)
@@ -27,6 +30,8 @@ pub fn grow(seed: Seed) -> Forest {
   for edit height in heights { height = rng.between(4, 7) }
   for square in river { heights[square] = 0 }
   for hollow in hollows {
+    invariant every square in river { heights[square] == 0 }
+
     dig_creek(edit heights, hollow, edit rng)
     for rim in grid.neighbors(hollow) { heights[rim] = rng.between(1, 3) }
     heights[hollow] = 1
@@ -37,6 +42,11 @@ pub fn grow(seed: Seed) -> Forest {
 
 // Of two river squares that are equally near, this is the first from the west.
 pub fn Forest.nearest_river(self, square: Square) -> Square {
+  claim @river.has(result)
+  claim every other in @river {
+    grid.distance(square, result) <= grid.distance(square, other)
+  }
+
   @river.min_by(other => grid.distance(square, other)) else panic("a forest has a river")
 }
 
@@ -57,6 +67,10 @@ fn wind_river(edit rng: random.Rng) -> List<Square> {
 }
 
 fn place_hollows(river: [Square], edit rng: random.Rng) -> List<Square> {
+  claim every hollow in result {
+    every square in river { grid.distance(hollow, square) >= hollow_to_river }
+  }
+
   var candidates = grid.all(), hollows = List<Square>()
   rng.shuffle(edit candidates)
   for square in candidates {
@@ -75,6 +89,8 @@ fn is_clear_of(square: Square, others: [Square], gap: Int) -> Bool {
 
 // Lowers the ground straight north or south of a hollow, as far as the river.
 fn dig_creek(edit heights: Heights, hollow: Square, edit rng: random.Rng) {
+  claim every square in 0..square_count { heights[square] <= (old heights)[square] }
+
   step = if grid.row_of(hollow) < middle_row { grid.columns } else { -grid.columns }
   depth = rng.between(4, 5)
   var square = hollow

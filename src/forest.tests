@@ -16,3 +16,10 @@ test "each bank has at least two hollows" (seed: Seed) {
   expect hollows.count(square => grid.row_of(square) < middle_row) >= 2
   expect hollows.count(square => grid.row_of(square) > middle_row) >= 2
 }
+
+test "of two river squares that are equally near, the nearest is the first from the west" {
+  floor = grow(7)
+  (b5, c5, f5) = (grid.at(1, 4), grid.at(2, 4), grid.at(5, 4))
+  expect floor.nearest_river(c5) == b5  // c6 and d5 are one step away too.
+  expect floor.nearest_river(f5) == f5
+}

@@ -170,13 +170,20 @@ pub fn Game.play(edit self, seat: Seat, move: Move) -> List<Event> fails Illegal
   claim if fails { identical(self, old self) }
   claim succeeds == is_legal(old self, seat, move)
 
-  // A dolphin that's in the water moves only by its own player's swim, and to where that says.
-  claim @dolphins.size == (old @dolphins).size
-  claim every other, before in old @dolphins {
-    if succeeds and other == seat and move is :swim(end) {
-      old @phase is :swim and @dolphins[other].square == end
-    } else {
-      @dolphins[other].square == before.square or not (old self).wet()[before.square]
+  // A dolphin moves only by its own player's swim, and to where that says. But the move that ends
+  // the draft has every stranded dolphin carried to the nearest square of the river.
+  claim @floor == old @floor and @dolphins.size == (old @dolphins).size
+  claim if succeeds {
+    is_draft_over = old @phase is :draft and (old @waiting).all(other => other == seat)
+    every other, before in old @dolphins {
+      @dolphins[other].square
+        == if other == seat and move is :swim(end) {
+          end
+        } else if is_draft_over and not (old self).wet()[before.square] {
+          @floor.nearest_river(before.square)
+        } else {
+          before.square
+        }
     }
   }
 
@@ -285,10 +292,27 @@ fn Game.begin_round(edit self) {
 // A stranded dolphin loses its swim, and is carried to the river instead.
 fn Game.begin_swims(edit self, edit events: List<Event>) {
   proved require @phase is :draft
+  claim @dolphins.size == (old @dolphins).size
+  claim every seat, before in old @dolphins {
+    square = if (old self).wet()[before.square] {
+      before.square
+    } else {
+      @floor.nearest_river(before.square)
+    }
+
+    @dolphins[seat] == Dolphin { ..before, square }
+  }
 
   @phase = :swim
   @waiting = @order.filter(seat => not @is_stranded(seat))
   for seat in 0..@dolphins.size {
+    invariant @dolphins.size == (old @dolphins).size
+    invariant every other, before in old @dolphins {
+      is_carried = other < seat and @floor.heights[before.square] >= @level
+      square = if is_carried { @floor.nearest_river(before.square) } else { before.square }
+      @dolphins[other] == Dolphin { ..before, square }
+    }
+
     if not @is_stranded(seat) { continue }
     square = @floor.nearest_river(@dolphins[seat].square)
     @dolphins[seat].square = square
@@ -304,6 +328,8 @@ fn Game.begin_says(edit self) {
 }
 
 fn Game.end_round(edit self, edit events: List<Event>) {
+  claim @dolphins.size == (old @dolphins).size
+  claim every seat, dolphin in @dolphins { dolphin.square == (old @dolphins)[seat].square }
   claim @squares() == (old self).squares()
   claim every seat, dolphin in @dolphins {
     dolphin.caught - (old @dolphins)[seat].caught

@@ -29,6 +29,8 @@ pub fn parse(word: Str) -> Square? {
 
 // The number of steps between two squares, with no diagonals and whatever lies in the way.
 pub fn distance(a: Square, b: Square) -> Int {
+  claim result == (a % columns - b % columns).abs() + (a / columns - b / columns).abs()
+
   (column_of(a) - column_of(b)).abs() + (row_of(a) - row_of(b)).abs()
 }
 
