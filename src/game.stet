@@ -4,8 +4,8 @@ import random
 import ./cards { Card }
 import ./forest { Forest }
 import ./grid { Square, square_count }
-import ./hunt { Fish, Haul, fair_share }
-import ./season { Round }
+import ./hunt { Fish, Haul, fair_share, is_hunted }
+import ./season { Round, Shoal }
 import ./water { Area, Level, can_swim }
 
 pub const min_players = 2
@@ -62,9 +62,12 @@ pub type Game {
   pub readonly waiting: List<Seat> = [],  // who has yet to move in this phase
   says: List<Say> = [],                   // These are private, so that nothing can show them early.
   luck: random.Rng,
+  // The shoals that arrived as this round began.
+  shoals: ProofOnly<List<Shoal>> = proof_only([]),
 }
   // Every fish that has arrived is either on the board or in one dolphin's catch.
   claim @fish.sum() + @dolphins.sum(dolphin => dolphin.caught) == @fish_arrived
+  claim every shoal in @shoals { season.can_arrive(shoal, @floor) }
   claim every seat in @order + @waiting { seat < @dolphins.size }
   // No say carries over to another round.
   claim @phase is :say or @says.is_empty()
@@ -102,6 +105,19 @@ spec fn ends_round(before: Game, after: Game) -> Bool {
 // Where a round leaves the river, when its says add up to `total`.
 spec fn due_level(round: Round, total: Int) -> Int {
   min(max(season.natural_level(round) + total, 1), 7)
+}
+
+// The fish that `shoals` bring to one square.
+spec fn arrivals(shoals: [Shoal], square: Int) -> Int {
+  shoals.sum(shoal => if shoal.square == square { shoal.fish } else { 0 })
+}
+
+// Whether `after` holds just the fish that were `left` by a hunt, and any new round's shoals.
+spec fn is_restocked(left: Fish, after: Game) -> Bool {
+  every square in 0..square_count {
+    after.fish[square]
+      == left[square] + if after.phase is :over { 0 } else { arrivals(after.shoals, square) }
+  }
 }
 
 // Players see the forest's seed, so cards and shoals come from `luck`, which they don't.
@@ -206,6 +222,18 @@ pub fn Game.play(edit self, seat: Seat, move: Move) -> List<Event> fails Illegal
     }
   }
 
+  // Fish stay where they are until a round ends. Then each pool keeps its remainder and each puddle
+  // its fish, and the next round's shoals are added to those.
+  claim if succeeds {
+    if ends_round(old self, self) {
+      any left: Fish {
+        is_hunted(@wet(), @squares(), old @fish, left) and is_restocked(left, self)
+      }
+    } else {
+      @fish == old @fish
+    }
+  }
+
   if @refusal(seat, move) is some(reason) { fail reason }
   var events: List<Event> = [@apply(seat, move)]
   if @waiting.is_empty() and @phase is :draft { @begin_swims(edit events) }
@@ -271,8 +299,17 @@ fn Game.apply(edit self, seat: Seat, move: Move) -> Event {
 
 fn Game.begin_round(edit self) {
   proved require @says.is_empty()
+  claim @phase is :draft and is_restocked(old @fish, self)
 
-  for shoal in season.shoals(@round, @floor, @dolphins.size, edit @luck) {
+  shoals = season.shoals(@round, @floor, @dolphins.size, edit @luck)
+  @shoals = proof_only(shoals)
+  for i, shoal in shoals {
+    invariant every square in 0..square_count {
+      @fish[square] == (old @fish)[square] + arrivals(shoals[..i], square)
+    }
+
+    invariant @fish.sum() + @dolphins.sum(dolphin => dolphin.caught) == @fish_arrived
+
     @fish[shoal.square] += shoal.fish
     @fish_arrived += shoal.fish
   }
@@ -334,6 +371,10 @@ fn Game.end_round(edit self, edit events: List<Event>) {
   claim every seat, dolphin in @dolphins {
     dolphin.caught - (old @dolphins)[seat].caught
       == fair_share(@wet(), dolphin.square, @squares(), old @fish)
+  }
+
+  claim any left: Fish {
+    is_hunted(@wet(), @squares(), old @fish, left) and is_restocked(left, self)
   }
 
   events.push(@move_river())

@@ -75,6 +75,15 @@ test "a stranded dolphin misses the hunt, drafts first, and is carried in place 
   expect game.waiting == [0] and not game.is_stranded(1)
 }
 
+test "a round's end leaves the remainder in its pool, and a puddle's fish on their square" {
+  (amount, level, left) = each((0, 3, 1), (-2, 1, 11))
+  var game = drafted_game([3, 4])
+  _ = game.play_defaults(2)
+  _ = game.play(1, :say(amount))
+  expect game.level == level and game.fish[3] == left
+  expect grid.all().filter(square => game.fish[square] > 0) == [0, 3, square_count - 1]
+}
+
 test "when everyone is stranded, the round goes straight from the draft to the says" {
   var game = drafted_game([5, 5])
   _ = game.play_defaults(5)

@@ -25,6 +25,21 @@ pub spec fn fair_share(wet: Area, start: Int, dolphins: [Square], fish: Fish) ->
   if hunters == 0 { 0 } else { pool_fish(wet, start, fish) / hunters }
 }
 
+// What a hunt leaves in that pool: the remainder, or all of its fish if nobody hunts there.
+spec fn leftover(wet: Area, start: Int, dolphins: [Square], fish: Fish) -> Int {
+  hunters = pool_hunters(wet, start, dolphins)
+  if hunters == 0 { pool_fish(wet, start, fish) } else { pool_fish(wet, start, fish) % hunters }
+}
+
+// Whether a hunt of `fish` leaves `left`. Each pool keeps its remainder and each puddle all of its
+// fish, and no fish goes to another square.
+pub spec fn is_hunted(wet: Area, dolphins: [Square], fish: Fish, left: Fish) -> Bool {
+  every square in 0..square_count {
+    pool_fish(wet, square, left) == leftover(wet, square, dolphins, fish)
+      and if wet[square] { left[square] <= fish[square] } else { left[square] == fish[square] }
+  }
+}
+
 // Returns the haul of each dolphin, and takes what they caught out of `fish`.
 pub fn hunt(wet: Area, dolphins: [Square], edit fish: Fish) -> List<Haul> {
   claim result.size == dolphins.size
@@ -33,19 +48,21 @@ pub fn hunt(wet: Area, dolphins: [Square], edit fish: Fish) -> List<Haul> {
   }
 
   claim every seat, square in dolphins { wet[square] or result[seat].caught == 0 }
-
-  // A pool keeps its remainder, or all of its fish if nobody hunts there.
-  claim every start in 0..square_count {
-    hunters = pool_hunters(wet, start, dolphins)
-    before = pool_fish(wet, start, old fish)
-    pool_fish(wet, start, fish) == if hunters == 0 { before } else { before % hunters }
-  }
+  claim is_hunted(wet, dolphins, old fish, fish)
 
   // No fish is lost or counted twice.
   claim fish.sum() + result.sum(haul => haul.caught) == (old fish).sum()
 
   hauls = dolphins.map(square => haul_at(wet, square, dolphins, fish))
   for seat, haul in hauls {
+    invariant every square in 0..square_count {
+      if wet[square] {
+        fish[square] <= (old fish)[square]
+      } else {
+        fish[square] == (old fish)[square]
+      }
+    }
+
     invariant fish.sum() + hauls[..seat].sum(each => each.caught) == (old fish).sum()
     invariant every start in 0..square_count {
       pool_fish(wet, start, old fish) - pool_fish(wet, start, fish)
@@ -112,6 +129,7 @@ fn eat(pool: Area, count: Size, edit fish: Fish) {
   claim fish_before(pool, fish, square_count) == fish_before(pool, old fish, square_count) - count
   claim fish.sum() == (old fish).sum() - count
   claim every square in 0..square_count { pool[square] or fish[square] == (old fish)[square] }
+  claim every square in 0..square_count { fish[square] <= (old fish)[square] }
 
   var wanted = count
   for square in 0..square_count {

@@ -27,8 +27,15 @@ pub fn level_after(round: Round, total: Int) -> Level {
 
 pub data Shoal { square: Square, fish: Size }
 
+pub spec fn can_arrive(shoal: Shoal, floor: Forest) -> Bool {
+  (floor.hollows.has(shoal.square) and 5 <= shoal.fish <= 15)
+    or (floor.river.has(shoal.square) and 1 <= shoal.fish <= 3)
+}
+
 // Most fish come as the river is about to fall, when it's worth racing for a hollow of one's own.
 pub fn shoals(round: Round, floor: Forest, players: Size, edit rng: random.Rng) -> List<Shoal> {
+  claim every shoal in result { can_arrive(shoal, floor) }
+
   is_falling = natural_levels[round] < natural_levels[round - 1]
   var arriving = List<Shoal>()
   for square in rng.sample(floor.hollows, if is_falling { players + 1 } else { 1 }) {
