@@ -29,6 +29,11 @@ pub fn Card.say(self) -> Size {
 // There's a card to spare, so that even the last player has a choice. There are never enough long
 // swims for everyone, so somebody always has a say in the river.
 pub fn deal(players: Size, edit rng: random.Rng) -> List<Card> {
+  claim result.size == players + 1
+  claim every i, card in result {
+    if i < (players + 1) / 2 { card is :swim(8..=14) } else { card is :river(1..=2) }
+  }
+
   var dealt = List<Card>()
   for _ in 0..(players + 1) / 2 { dealt.push(:swim(rng.between(8, 14))) }
   while dealt.size <= players {

@@ -60,7 +60,7 @@ pub type Game {
   pub readonly phase: Phase = :draft,
   // A drafted card leaves a gap, so the rest keep their numbers.
   pub readonly offer: List<Card?> = [],
-  pub readonly order: List<Seat> = [],    // this round's order of play
+  pub readonly order: List<Seat>,         // this round's order of play
   pub readonly waiting: List<Seat> = [],  // who has yet to move in this phase
   says: List<Say> = [],                   // These are private, so that nothing can show them early.
   luck: random.Rng,
@@ -70,7 +70,11 @@ pub type Game {
   // Every fish that has arrived is either on the board or in one dolphin's catch.
   claim @fish.sum() + @dolphins.sum(dolphin => dolphin.caught) == @fish_arrived
   claim every shoal in @shoals { season.can_arrive(shoal, @floor) }
+  // Every seat has one place in the order of play, and at most one turn in a phase.
   claim every seat in @order + @waiting { seat < @dolphins.size }
+  claim every seat in 0..@dolphins.size {
+    @order.count_of(seat) == 1 and @waiting.count_of(seat) <= 1
+  }
   // No say carries over to another round.
   claim @phase is :say or @says.is_empty()
   // Each say is within its player's card, and nobody has two.
@@ -81,8 +85,16 @@ pub type Game {
 
 // Players see the forest's seed, so cards and shoals come from `luck`, which they don't.
 pub fn Game.new(take floor: Forest, players: PlayerCount, take luck: random.Rng) -> Game {
+  claim result.dolphins.size == players and result.round == 1 and is_round_start(result)
+
   square = floor.nearest_river(grid.at(grid.columns / 2, grid.rows / 2))
-  var game = Game { floor, dolphins: List.filled(players, Dolphin { square }), luck }
+  var game = Game {
+    floor,
+    dolphins: List.filled(players, Dolphin { square }),
+    order: List.filled_by(players, seat => seat),
+    luck,
+  }
+
   game.begin_round()
   game
 }
@@ -145,6 +157,30 @@ pub fn Game.play(edit self, seat: Seat, move: Move) -> List<Event> fails Illegal
   claim if fails { identical(self, old self) }
   claim succeeds == is_legal(old self, seat, move)
 
+  // A phase goes on until all who are waiting have moved. After the draft, those in the water swim,
+  // and then the holders of river cards have their say. Only then does the round end.
+  claim if succeeds {
+    rest = (old @waiting).filter(other => other != seat)
+    holders = (old @order).filter(
+      other => card_after(old self, seat, move, other) is some(card) and card.say() > 0
+    )
+    if not rest.is_empty() {
+      goes_on(old self, self, old @phase, rest)
+    } else if old @phase is :draft and not swimmers(old self).is_empty() {
+      goes_on(old self, self, :swim, swimmers(old self))
+    } else if old @phase is not :say and not holders.is_empty() {
+      goes_on(old self, self, :say, holders)
+    } else {
+      is_next_round(old self, self)
+    }
+  }
+
+  // A player gets the card that they drafted, which nobody else can then, and keeps it all round.
+  claim if succeeds and not ends_round(old self, self) {
+    (every other, dolphin in @dolphins { dolphin.card == card_after(old self, seat, move, other) })
+      and @offer == offer_after(old self, move)
+  }
+
   // A dolphin moves only by its own player's swim, and to where that says. But the move that ends
   // the draft has every stranded dolphin carried to the nearest square of the river.
   claim @floor == old @floor and @dolphins.size == (old @dolphins).size
@@ -164,7 +200,7 @@ pub fn Game.play(edit self, seat: Seat, move: Move) -> List<Event> fails Illegal
 
   // The river moves only as a round ends, to the season's level plus that round's says.
   claim if succeeds {
-    said = if move is :say(amount) { old @says + [Say { seat, amount }] } else { old @says }
+    said = says_after(old self, seat, move)
     if ends_round(old self, self) {
       @level == due_level(old @round, said.sum(say => say.amount)) and @says.is_empty()
     } else {
@@ -195,7 +231,11 @@ pub fn Game.play(edit self, seat: Seat, move: Move) -> List<Event> fails Illegal
 
   if @refusal(seat, move) is some(reason) { fail reason }
   var events: List<Event> = [@apply(seat, move)]
+  prove swimmers(self) == swimmers(old self) or move is :swim(_)
   if @waiting.is_empty() and @phase is :draft { @begin_swims(edit events) }
+  prove speakers(self) == (old @order).filter(
+    other => card_after(old self, seat, move, other) is some(card) and card.say() > 0
+  )
   if @waiting.is_empty() and @phase is :swim { @begin_says() }
 
   // Nothing so far has touched a fish. Saying so keeps the proof about catches quick.
@@ -236,6 +276,13 @@ fn Game.swim_refusal(self, seat: Seat, end: Square) -> Illegal? {
 
 fn Game.apply(edit self, seat: Seat, move: Move) -> Event {
   proved require is_legal(self, seat, move)
+  claim @waiting == (old @waiting).filter(other => other != seat)
+  claim @says == says_after(old self, seat, move) and @offer == offer_after(old self, move)
+  claim @dolphins.size == (old @dolphins).size
+  claim every other, before in old @dolphins {
+    square = if other == seat and move is :swim(end) { end } else { before.square }
+    @dolphins[other] == Dolphin { ..before, square, card: card_after(old self, seat, move, other) }
+  }
 
   @waiting.retain(other => other != seat)
   start = @dolphins[seat].square
@@ -258,7 +305,7 @@ fn Game.apply(edit self, seat: Seat, move: Move) -> Event {
 
 fn Game.begin_round(edit self) {
   proved require @says.is_empty()
-  claim @phase is :draft and is_restocked(old @fish, self)
+  claim is_round_start(self) and is_restocked(old @fish, self)
 
   shoals = season.shoals(@round, @floor, @dolphins.size, edit @luck)
   @shoals = proof_only(shoals)
@@ -288,6 +335,7 @@ fn Game.begin_round(edit self) {
 // A stranded dolphin loses its swim, and is carried to the river instead.
 fn Game.begin_swims(edit self, edit events: List<Event>) {
   proved require @phase is :draft
+  claim @phase is :swim and @waiting == swimmers(old self)
   claim @dolphins.size == (old @dolphins).size
   claim every seat, before in old @dolphins {
     square = if (old self).wet()[before.square] {
@@ -318,12 +366,16 @@ fn Game.begin_swims(edit self, edit events: List<Event>) {
 
 fn Game.begin_says(edit self) {
   proved require @phase is :swim
+  claim @phase is :say and @waiting == speakers(self)
 
   @phase = :say
   @waiting = @order.filter(seat => @card_of(seat).say() > 0)
 }
 
 fn Game.end_round(edit self, edit events: List<Event>) {
+  proved require @waiting.is_empty()
+  claim is_next_round(old self, self)
+  claim @level == due_level(old @round, (old @says).sum(say => say.amount)) and @says.is_empty()
   claim @dolphins.size == (old @dolphins).size
   claim every seat, dolphin in @dolphins { dolphin.square == (old @dolphins)[seat].square }
   claim @squares() == (old self).squares()
@@ -363,6 +415,10 @@ fn Game.hunt(edit self) -> List<Haul> {
 
 // The seats with the largest catch.
 pub fn Game.leaders(self) -> List<Seat> {
+  claim every seat, dolphin in @dolphins {
+    result.has(seat) == @dolphins.all(other => other.caught <= dolphin.caught)
+  }
+
   best = @dolphins.map(dolphin => dolphin.caught).max() else panic("a game has players")
   @seats().filter(seat => @dolphins[seat].caught == best)
 }

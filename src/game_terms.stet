@@ -44,3 +44,67 @@ spec fn is_restocked(left: Fish, after: Game) -> Bool {
       == left[square] + if after.phase is :over { 0 } else { arrivals(after.shoals, square) }
   }
 }
+
+spec fn says_after(before: Game, seat: Seat, move: Move) -> [Say] {
+  if move is :say(amount) { before.says + [Say { seat, amount }] } else { before.says }
+}
+
+spec fn offer_after(before: Game, move: Move) -> [Card?] {
+  if move is :draft(number) and 1 <= number <= before.offer.size {
+    before.offer.with_item_at(number - 1, none)
+  } else {
+    before.offer
+  }
+}
+
+// The card that `other` holds once a move has been made.
+spec fn card_after(before: Game, seat: Int, move: Move, other: Int) -> Card? {
+  if other == seat and move is :draft(number) { return try before.offer.get(number - 1) }
+  (try before.dolphins.get(other)).card
+}
+
+// Nobody holds a card, there's one on offer for each player and one more, and the smallest catch
+// goes first.
+spec fn is_round_start(game: Game) -> Bool {
+  game.phase is :draft
+    and game.waiting == game.order
+    and game.dolphins.all(dolphin => dolphin.card is none)
+    and game.offer.size == game.dolphins.size + 1
+    and game.offer.all(card => card is not none)
+    and every j in 0..game.order.size {
+      every i in 0..j {
+        (game.dolphins.get(game.order[i])?.caught else 0)
+          <= (game.dolphins.get(game.order[j])?.caught else 0)
+      }
+    }
+}
+
+// Whether the same round goes on, in `phase`, with these seats yet to move.
+spec fn goes_on(before: Game, after: Game, phase: Phase, waiting: [Seat]) -> Bool {
+  after.round == before.round
+    and after.order == before.order
+    and after.phase == phase
+    and after.waiting == waiting
+}
+
+// Those whose dolphins are in the water, in the order of play.
+spec fn swimmers(game: Game) -> [Seat] {
+  game.order.filter(
+    seat => game.dolphins.get(seat) is some(dolphin)
+      and game.floor.heights[dolphin.square] < game.level
+  )
+}
+
+// Those who hold a river card.
+spec fn speakers(game: Game) -> [Seat] {
+  game.order.filter(seat => game.dolphins.get(seat)?.card is some(card) and card.say() > 0)
+}
+
+// A season ends after its seventh round, and no sooner.
+spec fn is_next_round(before: Game, after: Game) -> Bool {
+  if before.round < 7 {
+    after.round == before.round + 1 and is_round_start(after)
+  } else {
+    after.round == 7 and after.phase is :over and after.waiting.is_empty()
+  }
+}
