@@ -70,11 +70,18 @@ pub type Game {
   // Every fish that has arrived is either on the board or in one dolphin's catch.
   claim @fish.sum() + @dolphins.sum(dolphin => dolphin.caught) == @fish_arrived
   claim every shoal in @shoals { season.can_arrive(shoal, @floor) }
+  claim @waiting.size <= @order.size == @dolphins.size
   // Every seat has one place in the order of play, and at most one turn in a phase.
   claim every seat in @order + @waiting { seat < @dolphins.size }
   claim every seat in 0..@dolphins.size {
     @order.count_of(seat) == 1 and @waiting.count_of(seat) <= 1
   }
+  // The draft never runs out of cards, and leaves nobody without one.
+  claim if @phase is :draft { @offer.count(card => card is not none) >= @waiting.size }
+  claim every seat, dolphin in @dolphins {
+    dolphin.card is not none or @phase is :over or (@phase is :draft and @waiting.has(seat))
+  }
+  claim if @phase is :over { @waiting.is_empty() }
   // No say carries over to another round.
   claim @phase is :say or @says.is_empty()
   // Each say is within its player's card, and nobody has two.
@@ -91,6 +98,7 @@ pub fn Game.new(take floor: Forest, players: PlayerCount, take luck: random.Rng)
   var game = Game {
     floor,
     dolphins: List.filled(players, Dolphin { square }),
+    phase: :over,  // Nobody has a turn until the first round begins.
     order: List.filled_by(players, seat => seat),
     luck,
   }
@@ -144,6 +152,12 @@ pub fn Game.outlook(self) -> (Level, Level) {
 
 // The move that's made for a player who has left or run out of time.
 pub fn Game.default_move(self) -> Move {
+  require @phase is not :over and not @waiting.is_empty()
+  claim never panics
+  claim every seat in 0..@dolphins.size {
+    if @is_turn_of(seat) { is_legal(self, seat, result) }
+  }
+
   match @phase {
     :draft =>
       :draft(1 + (@offer.find_where(card => card is not none) else panic("a card is spare")))
@@ -161,9 +175,7 @@ pub fn Game.play(edit self, seat: Seat, move: Move) -> List<Event> fails Illegal
   // and then the holders of river cards have their say. Only then does the round end.
   claim if succeeds {
     rest = (old @waiting).filter(other => other != seat)
-    holders = (old @order).filter(
-      other => card_after(old self, seat, move, other) is some(card) and card.say() > 0
-    )
+    holders = speakers_after(old self, seat, move)
     if not rest.is_empty() {
       goes_on(old self, self, old @phase, rest)
     } else if old @phase is :draft and not swimmers(old self).is_empty() {
@@ -174,6 +186,11 @@ pub fn Game.play(edit self, seat: Seat, move: Move) -> List<Event> fails Illegal
       is_next_round(old self, self)
     }
   }
+
+  // A season can't get stuck or go on forever: until it's over, somebody is always to move, and
+  // each move brings its end nearer.
+  claim if succeeds { (@phase is :over) == @waiting.is_empty() }
+  claim if succeeds { 0 <= most_moves_left(self) < most_moves_left(old self) }
 
   // A player gets the card that they drafted, which nobody else can then, and keeps it all round.
   claim if succeeds and not ends_round(old self, self) {
@@ -231,11 +248,7 @@ pub fn Game.play(edit self, seat: Seat, move: Move) -> List<Event> fails Illegal
 
   if @refusal(seat, move) is some(reason) { fail reason }
   var events: List<Event> = [@apply(seat, move)]
-  prove swimmers(self) == swimmers(old self) or move is :swim(_)
   if @waiting.is_empty() and @phase is :draft { @begin_swims(edit events) }
-  prove speakers(self) == (old @order).filter(
-    other => card_after(old self, seat, move, other) is some(card) and card.say() > 0
-  )
   if @waiting.is_empty() and @phase is :swim { @begin_says() }
 
   // Nothing so far has touched a fish. Saying so keeps the proof about catches quick.
@@ -277,6 +290,8 @@ fn Game.swim_refusal(self, seat: Seat, end: Square) -> Illegal? {
 fn Game.apply(edit self, seat: Seat, move: Move) -> Event {
   proved require is_legal(self, seat, move)
   claim @waiting == (old @waiting).filter(other => other != seat)
+  claim move is :swim(_) or swimmers(self) == swimmers(old self)
+  claim speakers(self) == speakers_after(old self, seat, move)
   claim @says == says_after(old self, seat, move) and @offer == offer_after(old self, move)
   claim @dolphins.size == (old @dolphins).size
   claim every other, before in old @dolphins {
@@ -320,11 +335,11 @@ fn Game.begin_round(edit self) {
     @fish_arrived += shoal.fish
   }
 
+  var order = @seats()
   for edit dolphin in @dolphins { dolphin.card = none }
   @offer = cards.deal(@dolphins.size, edit @luck).map(card => some(card))
 
   // The smallest catch goes first, and luck breaks ties.
-  var order = @seats()
   @luck.shuffle(edit order)
   order.sort_by(seat => @dolphins[seat].caught)
   @order = order
@@ -334,8 +349,9 @@ fn Game.begin_round(edit self) {
 
 // A stranded dolphin loses its swim, and is carried to the river instead.
 fn Game.begin_swims(edit self, edit events: List<Event>) {
-  proved require @phase is :draft
+  proved require @phase is :draft and @waiting.is_empty()
   claim @phase is :swim and @waiting == swimmers(old self)
+  claim speakers(self) == speakers(old self)
   claim @dolphins.size == (old @dolphins).size
   claim every seat, before in old @dolphins {
     square = if (old self).wet()[before.square] {
@@ -373,7 +389,7 @@ fn Game.begin_says(edit self) {
 }
 
 fn Game.end_round(edit self, edit events: List<Event>) {
-  proved require @waiting.is_empty()
+  proved require @phase is :say and @waiting.is_empty()
   claim is_next_round(old self, self)
   claim @level == due_level(old @round, (old @says).sum(say => say.amount)) and @says.is_empty()
   claim @dolphins.size == (old @dolphins).size

@@ -100,6 +100,13 @@ spec fn speakers(game: Game) -> [Seat] {
   game.order.filter(seat => game.dolphins.get(seat)?.card is some(card) and card.say() > 0)
 }
 
+// The same, once a move has been made.
+spec fn speakers_after(before: Game, seat: Int, move: Move) -> [Seat] {
+  before.order.filter(
+    other => card_after(before, seat, move, other) is some(card) and card.say() > 0
+  )
+}
+
 // A season ends after its seventh round, and no sooner.
 spec fn is_next_round(before: Game, after: Game) -> Bool {
   if before.round < 7 {
@@ -107,4 +114,16 @@ spec fn is_next_round(before: Game, after: Game) -> Bool {
   } else {
     after.round == 7 and after.phase is :over and after.waiting.is_empty()
   }
+}
+
+// A round has three phases, and each player moves at most once in each.
+spec fn most_moves_left(game: Game) -> Int {
+  later_phases = match game.phase {
+    :draft => 2
+    :swim => 1
+    :say => 0
+    :over => return 0
+  }
+
+  game.waiting.size + (later_phases + 3 * (7 - game.round)) * game.dolphins.size
 }
