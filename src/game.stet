@@ -1,6 +1,6 @@
 // One season of the game. In each round the players draft cards, swim and have their say, and then
 // the river moves and the dolphins hunt. These rules know nothing of names, clocks or connections.
-part game_terms
+part game_terms, game_proofs
 
 import random
 import ./cards { Card }
@@ -146,6 +146,9 @@ pub fn Game.reach(self, seat: Seat) -> Area {
 
 // The lowest and highest levels that the cards in hand could bring the river to.
 pub fn Game.outlook(self) -> (Level, Level) {
+  claim result.0 == due_level(@round, -most_said(@dolphins))
+    and result.1 == due_level(@round, most_said(@dolphins))
+
   most = @dolphins.sum(dolphin => dolphin.card?.say() else 0)
   (season.level_after(@round, -most), season.level_after(@round, most))
 }

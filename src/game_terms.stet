@@ -127,3 +127,8 @@ spec fn most_moves_left(game: Game) -> Int {
 
   game.waiting.size + (later_phases + 3 * (7 - game.round)) * game.dolphins.size
 }
+
+// How far the cards in hand could move the river.
+spec fn most_said(dolphins: [Dolphin]) -> Int {
+  dolphins.sum(dolphin => dolphin.card?.say() else 0)
+}
