@@ -228,6 +228,13 @@ pub fn Game.play(edit self, seat: Seat, move: Move) -> List<Event> fails Illegal
     }
   }
 
+  // Until all the says are in, a say's only news is that it has been made.
+  claim if succeeds and move is :say(_) and not ends_round(old self, self) {
+    result == [:had_say(seat)]
+      and identical(@luck, old @luck)
+      and @fish_arrived == old @fish_arrived
+  }
+
   // A catch grows only as a round ends, by a fair share of the dolphin's pool at the new level.
   claim if succeeds {
     is_round_over = ends_round(old self, self)

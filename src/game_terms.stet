@@ -132,3 +132,11 @@ spec fn most_moves_left(game: Game) -> Int {
 spec fn most_said(dolphins: [Dolphin]) -> Int {
   dolphins.sum(dolphin => dolphin.card?.say() else 0)
 }
+
+// Whether two games differ in nothing but the says that are in.
+pub spec fn differ_in_says(a: Game, b: Game) -> Bool {
+  (a.floor, a.dolphins, a.fish, a.fish_arrived) == (b.floor, b.dolphins, b.fish, b.fish_arrived)
+    and (a.level, a.round, a.phase) == (b.level, b.round, b.phase)
+    and (a.offer, a.order, a.waiting) == (b.offer, b.order, b.waiting)
+    and identical(a.luck, b.luck)
+}

@@ -7,6 +7,7 @@ import net
 import tasks
 import server/listener
 import ./lobby { Shared }
+import ./secrecy
 import ./talk
 
 // Serves The Flooded Forest, a board game for two to four river dolphins.
