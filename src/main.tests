@@ -153,6 +153,43 @@ test "a round goes from the draft to the hunt" with scenarios {
   })
 }
 
+test "nobody is told a say as players leave, rejoin and run out of time" with scenarios {
+  amount = each("-1", "0", "+1")
+  with_server(() => {
+    names: List<Str> = ["ann", "bob", "cy", "di"]
+    codes = Map.of(names, name => (name, rejoin_line(send(name, "join creek {name}\n"))))
+    order = send("ann", "start 7\n")
+      .lines()
+      .filter(line => line.ends_with(" with 0 fish"))
+      .filter_map(line => copy (try line.words().get(2)).trim_suffix(","))
+    [sayer, leaver, idler, swimmer] = order else panic("four are playing")
+    for i, player in order { _ = send(player, "take {5 - i}\n") }
+    for player in order { _ = send(player, "stay\n") }
+    for player in order { _ = receive(player) }
+    before = send(swimmer, "look\n").cut_text("Waiting for").0
+
+    expect send(sayer, "river {amount}\n") == "{sayer} has had a say.\n"
+    close(sayer)
+    close(leaver)
+    expect send("new", "{codes[sayer]}\n")
+      .ends_with("{sayer} is back.\n{before}Waiting for {idler}.\n")
+    wait(2m)
+    (secret, revealed) = receive(swimmer).cut_text("The river ")
+    expect secret == """
+      {sayer} has had a say.
+      {sayer} leaves.
+      {leaver} leaves.
+      {leaver} has had a say.
+      {sayer} is back.
+      {idler} is out of time.
+      {idler} has had a say.
+
+      """
+    expect revealed is some(text)
+      and text.contains("(3 by itself, {sayer} {amount}, {leaver} 0, {idler} 0).")
+  })
+}
+
 test "four players finish a season, whose totals add up, and can start another" with scenarios {
   with_server(() => {
     players: List<Str> = ["ann", "bob", "cy", "di"]

@@ -26,6 +26,126 @@ test "what players are shown doesn't depend on a say until all the says are in" 
   expect shown[0] == shown[1] and shown[1] == shown[2]
 }
 
+// What can happen while says are being given. A seat's first client has its number as an id.
+type Meanwhile =
+  | say(seat: SomeSeat, here: Amount, there: Amount)
+  | other_move(seat: SomeSeat, move: Move)
+  | look(SomeSeat)
+  | preview(Level)
+  | leave(SomeSeat)
+  | rejoin(SomeSeat)
+  | wait(is_too_long: Bool)
+
+type SomeSeat = Int where 0 <= it < max_players
+type Amount = Int where -1 <= it <= 1  // Every river card allows these.
+
+// Plays up to the says of a round, with as many river cards taken as can be.
+fn room_at_says(seed: Seed, players: PlayerCount, round: Round, now: MonotonicTime) -> Room {
+  var room = Room(), mail = List<Message>()
+  for client in 0..players { room.join(client, "p{client}", "code{client}", edit mail) }
+  room.start(seed, random.new(seed), now, edit mail)
+  while room.running().round < round or room.running().phase is not :say {
+    last_card = room.running().offer.find_last_where(card => card is not none) else 0
+    move: Move = if room.running().phase is :draft {
+      :draft(last_card + 1)
+    } else {
+      room.running().default_move()
+    }
+
+    room.play(room.movers()[0], move, now, edit mail)
+  }
+
+  room
+}
+
+// Returns all that a step sends. A say is its `here` in the first world, and `there` in the other.
+fn Room.take_step(edit self, step: Meanwhile, is_here: Bool, now: MonotonicTime) -> List<Message> {
+  var mail = List<Message>()
+  clients = @players.map(player => player.client)
+  {
+    match step {
+      :say(seat, here, there) if clients.get(seat) is some(some(id)) =>
+        @play(id, :say(if is_here { here } else { there }), now, edit mail)
+      :other_move(seat, move) if clients.get(seat) is some(some(id)) =>
+        @play(id, move, now, edit mail)
+      :look(seat) if clients.get(seat) is some(some(to)) =>
+        mail.push(Message { to, text: @look(to) })
+      :preview(level) => mail.push(Message { to: 0, text: @preview(level) })
+      :leave(seat) if clients.get(seat) is some(some(id)) => @leave(id, now, edit mail)
+      :rejoin(seat) => _ = @rejoin(seat + max_players, "code{seat}", edit mail)
+      :wait(_) => @enforce_clock(now, edit mail)
+      else => {}  // Nobody is in that seat.
+    }
+  } catch refusal {
+    mail.push(Message {
+      to: 0,
+      text: match refusal {
+        Refusal(reason) => reason.advice
+        game.Illegal(reason) => reason.advice
+      },
+    })
+  }
+
+  mail
+}
+
+// Takes the same steps in two worlds where the first say differs, and so may later ones. Both have
+// to send the same, right up to the news that the river has moved, which needs every say to be in.
+fn expect_secret_kept(take here: Room, steps: [Meanwhile], start: MonotonicTime) {
+  var there = copy here, now = start
+  speakers = here.movers()
+  var spoken = Set<Text>()
+  first: Meanwhile = :say(speakers[0], -1, 1)
+  for step in [first] + steps + [Meanwhile.wait(true)] {
+    if step is :wait(is_too_long) {
+      now += if is_too_long { turn_time } else { 1s }
+    }
+
+    (sent_here, sent_there) = (here.take_step(step, true, now), there.take_step(step, false, now))
+    reveal_at = sent_here.find_where(message => message.text.starts_with("The river "))
+    secret_mail = sent_here[..reveal_at else sent_here.size]
+    for message in secret_mail {
+      if message.text.strip_suffix(" has had a say.\n") is some(name) { spoken.add(name) }
+    }
+
+    if reveal_at is some(at) {
+      expect sent_there[..at] == secret_mail
+      expect spoken == Set.of(speakers.map(seat => "p{seat}"))
+      expect sent_there[at] != sent_here[at]
+      return
+    }
+
+    expect sent_there == sent_here
+    if here.is_deserted() { return }
+  }
+
+  panic("the clock didn't end the says")
+}
+
+test "nothing that happens before the last say gives an earlier one away" (
+  seed: Seed,
+  players: PlayerCount,
+  round: Round,
+  steps: List<Meanwhile>,
+) {
+  now = Clock.monotonic()
+  expect_secret_kept(room_at_says(seed, players, round, now), steps, now)
+}
+
+test "a say stays secret through any two of leaving, rejoining, looking and running out of time" {
+  now = Clock.monotonic()
+  room = room_at_says(7, 4, season.rounds, now)
+  expect room.movers().size == 3
+  var choices: List<Meanwhile> = [:wait(false), :wait(true)]
+  for seat in 0..4 {
+    choices += [:leave(seat), :rejoin(seat), :look(seat), :say(seat, 1, 0)]
+  }
+
+  for first in choices {
+    for second in choices { expect_secret_kept(room, [first, second], now) }
+  }
+}
+
 type Client = Int where 0 <= it < 5
 
 type Step =
