@@ -117,7 +117,7 @@ spec fn is_next_round(before: Game, after: Game) -> Bool {
 }
 
 // A round has three phases, and each player moves at most once in each.
-spec fn most_moves_left(game: Game) -> Int {
+pub spec fn most_moves_left(game: Game) -> Int {
   later_phases = match game.phase {
     :draft => 2
     :swim => 1

@@ -47,6 +47,30 @@ pub type Room {
   deadline: MonotonicTime? = none,  // when that turn runs out
 }
 
+spec fn is_away(players: [Player], seat: Int) -> Bool {
+  players.get(seat) is some(player) and player.client is none
+}
+
+spec fn is_seat_of(players: [Player], seat: Int, client: ClientId) -> Bool {
+  players.get(seat)?.client == client
+}
+
+spec fn moves_left(room: Room) -> Int {
+  if room.game is some(running) { game.most_moves_left(running) } else { 0 }
+}
+
+// Whether the season is over, or else waits only for players who are there. Their two minutes began
+// `now`, unless it's the same turn as `before`.
+spec fn is_carried_on(before: Room, after: Room, now: MonotonicTime) -> Bool {
+  game = after.game else return after.deadline is none
+  game.phase is not :over
+    and (every seat in 0..game.dolphins.size {
+      not (game.is_turn_of(seat) and is_away(after.players, seat))
+    })
+    and after.turn == turn_in(game)
+    and after.deadline == if after.turn == before.turn { before.deadline } else { now + 2m }
+}
+
 pub fn Room.new() -> Room { Room {} }
 
 pub fn Room.is_deserted(self) -> Bool { @players.all(player => player.client is none) }
@@ -63,6 +87,9 @@ pub fn Room.join(edit self, client: ClientId, name: Name, code: Str, edit mail: 
 
 // Returns the client that had the seat until now, since a dead connection can go unnoticed a while.
 pub fn Room.rejoin(edit self, client: ClientId, code: Str, edit mail: List<Message>) -> ClientId? {
+  // Coming back makes no move, and doesn't wind the clock.
+  claim identical(self, Room { ..old self, players: @players })
+
   seat = @players.find_where(player => sha256.constant_time_eq(player.code, code))
     else fail Refusal.no_such_seat
   displaced = replace(edit @players[seat].client, client)
@@ -72,6 +99,12 @@ pub fn Room.rejoin(edit self, client: ClientId, code: Str, edit mail: List<Messa
 }
 
 pub fn Room.leave(edit self, client: ClientId, now: MonotonicTime, edit mail: List<Message>) {
+  claim before Game.play(_, seat, _) {
+    is_away(old @players, seat) or is_seat_of(old @players, seat, client)
+  }
+
+  claim old @game is none or @is_deserted() or is_carried_on(old self, self, now)
+
   seat = @seat_of(client)
   @players[seat].client = none
   @announce("{@players[seat].name} leaves.\n", edit mail)
@@ -89,6 +122,9 @@ pub fn Room.start(
   now: MonotonicTime,
   edit mail: List<Message>,
 ) {
+  claim before Game.play(_, seat, _) { is_away(old @players, seat) }
+  claim if succeeds { is_carried_on(old self, self, now) }
+
   if @game is not none { fail Refusal.under_way }
   count = PlayerCount.of(@players.size) else fail Refusal.too_few_players
   game = Game(forest.grow(seed), count, luck)
@@ -104,6 +140,13 @@ pub fn Room.play(
   now: MonotonicTime,
   edit mail: List<Message>,
 ) {
+  // A client's move is made as it was given, for their own seat and no other player who is there.
+  claim before Game.play(_, seat, made) {
+    is_away(old @players, seat) or (is_seat_of(old @players, seat, client) and made == move)
+  }
+
+  claim if succeeds { is_carried_on(old self, self, now) }
+
   if @game is none { fail Refusal.not_started }
   @make_move(@seat_of(client), move, edit mail)
   @carry_on(now, edit mail)
@@ -115,8 +158,24 @@ pub fn Room.is_overdue(self, now: MonotonicTime) -> Bool {
 
 // Moves for whoever has let their turn run out.
 pub fn Room.enforce_clock(edit self, now: MonotonicTime, edit mail: List<Message>) {
+  claim before Game.play(_, seat, _) {
+    old @deadline is some(deadline)
+      and now >= deadline
+      and old @game is some(game)
+      and (game.is_turn_of(seat) or is_away(old @players, seat))
+  }
+
+  claim if (old self).is_overdue(now) { is_carried_on(old self, self, now) }
+
+  // Stalling can't hold up the season.
+  claim if (old self).is_overdue(now) and old @game is some(game) and not game.waiting.is_empty() {
+    moves_left(self) < moves_left(old self)
+  }
+
   if not @is_overdue(now) { return }
-  for seat in @movers() {
+  for i, seat in @movers() {
+    invariant moves_left(self) <= moves_left(old self) - i
+
     @announce("{@players[seat].name} is out of time.\n", edit mail)
     @make_default_move(seat, edit mail)
   }
@@ -143,6 +202,8 @@ fn Room.make_move(edit self, seat: Seat, move: Move, edit mail: List<Message>) {
 }
 
 fn Room.make_default_move(edit self, seat: Seat, edit mail: List<Message>) {
+  claim 0 <= moves_left(self) < moves_left(old self)
+
   @make_move(seat, @running().default_move(), edit mail) catch _ {
     panic("the default move is legal for whoever has the turn")
   }
@@ -150,13 +211,27 @@ fn Room.make_default_move(edit self, seat: Seat, edit mail: List<Message>) {
 
 // The seats whose turn it is.
 fn Room.movers(self) -> List<Seat> {
+  claim if @game is some(game) and not game.waiting.is_empty() { not result.is_empty() }
+
   game = @running()
+  prove if game.waiting.first() is some(seat) {
+    game.seats()[seat] == seat and game.is_turn_of(seat)
+  }
+
   game.seats().filter(seat => game.is_turn_of(seat))
 }
 
 // Moves for any players who have left, and then prompts for the next turn or ends the season.
 fn Room.carry_on(edit self, now: MonotonicTime, edit mail: List<Message>) {
+  claim before Game.play(_, seat, _) { is_away(old @players, seat) }
+  claim is_carried_on(old self, self, now)
+  claim moves_left(self) <= moves_left(old self)
+  claim terminates
+
   loop {
+    invariant moves_left(self) <= moves_left(old self)
+    decreases moves_left(self)
+
     seat = @movers().first_where(mover => @players[mover].client is none) else break
     @make_default_move(seat, edit mail)
   }
