@@ -183,3 +183,52 @@ test "random seasons agree with a plain model" (seed: u32, players: PlayerCount)
     expect game.leaders().has(seat) == game.dolphins.all(other => other.caught <= dolphin.caught)
   }
 }
+
+// The proofs are about the game itself, and players learn of it from these events.
+test "the events of a random season add up to what really happened" (
+  seed: u32,
+  players: PlayerCount,
+) {
+  var game = Game(forest.grow(seed), players, random.new(seed)), rng = random.stream(seed, 1)
+  var told = copy game.dolphins, level = game.level, round = 1, said = 0
+  var speakers = List<Seat>(), is_over = false
+  expect told.all(
+    dolphin => dolphin.square == told[0].square and game.floor.river.has(dolphin.square)
+  )
+  while not is_over {
+    fish = copy game.fish
+    for event in game.play_at_random(edit rng, edit said) {
+      match event {
+        :drafted(seat, card) => told[seat].card = card
+        :carried(seat, square) => told[seat].square = square
+        :swam(seat, start, end) => expect replace(edit told[seat].square, end) == start
+        :had_say(seat) => speakers.push(seat)
+        :river_moved(before, natural, says, after) => {
+          expect before == level and natural == [3, 6, 4, 7, 3, 6, 2][round - 1]
+          expect says.map(say => say.seat) == speakers and says.sum(say => say.amount) == said
+          (level, speakers, said) = (after, [], 0)
+        }
+        :hunted(hauls) => for seat, haul in hauls {
+          heights: List<Int> = game.floor.heights.map(height => Int(height))
+          pool = model_steps(heights, level, told[seat].square)
+          expect haul.found == pool.keys().sum(square => fish[square])
+          expect haul.hunters == told.count(dolphin => pool.has(dolphin.square))
+          told[seat].caught += haul.caught
+        }
+        :round_began => {
+          round += 1
+          for edit dolphin in told { dolphin.card = none }
+        }
+        :season_ended => is_over = true
+      }
+    }
+
+    expect (told, level, round, is_over)
+      == (game.dolphins, game.level, game.round, game.phase is :over)
+  }
+}
+
+test "luck, and not the seat, decides who goes first among equal catches" {
+  firsts = List.filled_by(40, luck => Game(forest.grow(7), 4, random.new(luck)).order[0])
+  expect Set.of(firsts).size == 4
+}

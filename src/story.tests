@@ -1,6 +1,6 @@
 import random
 import ./forest
-import ./game { Say }
+import ./game { Move, Say }
 
 const players: List<Text> = ["ann", "bob"]
 
@@ -37,4 +37,38 @@ test "cards keep their numbers, and a swimmer is told which heights are safe" {
   _ = game.play(second, :draft(1))
   expect prompt(game, first, players)
     .contains("The river will end at 2 to 4, so only heights below 2 are safe.\n")
+}
+
+expect told(:carried(0, 13)) == "Fishers carry ann to the river at b2.\n"
+
+expect told(:river_moved(6, 6, [Say { seat: 0, amount: 0 }], 6))
+  == "The river stays at 6 (6 by itself, ann 0).\n"
+
+expect told(:river_moved(3, 6, [Say { seat: 0, amount: 2 }], 7))
+  == "The river rises to 7 (6 by itself, ann +2).\n"
+
+test "the scores name the largest catch as the winner, and a tie is shared" {
+  expect told(:season_ended).ends_with("ann and bob share the win!\n")
+
+  // Whoever drafts first takes the long swim, and has the 9 fish at h3 while the other has 2.
+  var game = opening()
+  [first, second] = game.order else panic("two are playing")
+  h3 = grid.at(7, 2)
+  moves: List<(Seat, Move)> = [
+    (first, :draft(1)),
+    (second, :draft(2)),
+    (first, :swim(h3)),
+    (second, :stay),
+    (second, :say(0)),
+  ]
+  for (seat, move) in moves { _ = game.play(seat, move) }
+
+  for names in [players, players.reversed()] {
+    expect event(:season_ended, game, names).ends_with("""
+      {names[first]} caught 9 fish.
+      {names[second]} caught 2 fish.
+      {names[first]} wins!
+
+      """)
+  }
 }
