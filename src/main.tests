@@ -37,6 +37,19 @@ fn start_season() -> (Text, Text) {
   if is_ann_first { ("ann", "bob") } else { ("bob", "ann") }
 }
 
+// Has ann start a season for four, and plays up to its first says. Returns the players in the order
+// of play. All but the last hold river cards.
+fn reach_says() -> List<Text> {
+  order: List<Text> = send("ann", "start 7\n")
+    .lines()
+    .filter(line => line.ends_with(" with 0 fish"))
+    .filter_map(line => copy (try line.words().get(2)).trim_suffix(","))
+  for i, player in order { _ = send(player, "take {5 - i}\n") }
+  for player in order { _ = send(player, "stay\n") }
+  for player in order { _ = receive(player) }
+  order
+}
+
 // A reply to the last prompt in `text`, if there is one. It takes the first card on offer.
 fn answer(text: Str) -> Text? {
   lines = text.lines()
@@ -158,14 +171,7 @@ test "nobody is told a say as players leave, rejoin and run out of time" with sc
   with_server(() => {
     names: List<Str> = ["ann", "bob", "cy", "di"]
     codes = Map.of(names, name => (name, rejoin_line(send(name, "join creek {name}\n"))))
-    order = send("ann", "start 7\n")
-      .lines()
-      .filter(line => line.ends_with(" with 0 fish"))
-      .filter_map(line => copy (try line.words().get(2)).trim_suffix(","))
-    [sayer, leaver, idler, swimmer] = order else panic("four are playing")
-    for i, player in order { _ = send(player, "take {5 - i}\n") }
-    for player in order { _ = send(player, "stay\n") }
-    for player in order { _ = receive(player) }
+    [sayer, leaver, idler, swimmer] = reach_says() else panic("four are playing")
     before = send(swimmer, "look\n").cut_text("Waiting for").0
 
     expect send(sayer, "river {amount}\n") == "{sayer} has had a say.\n"
@@ -306,5 +312,93 @@ test "a newcomer can read the rules and find a room with a free seat" with scena
     seat("lake", ["cy", "di"])
     seat("bay", ["flo"])
     expect send("eve", "rooms\n") == "Room bay: flo\nRoom lake: cy, di\n"
+  })
+}
+
+test "a connection is closed after 30 minutes of silence, or a minute's pause in a line"
+    with scenarios {
+  with_server(() => {
+    seat("creek", ["ann", "bob", "cy"])
+    _ = send("cy", "loo")
+    wait(55s)
+    expect receive("ann") == ""
+    wait(5s)
+    expect receive("ann") == "cy leaves.\n"
+
+    wait(28m)
+    expect send("ann", "look\n") == "Seated: ann, bob. Type start to begin.\n"
+    wait(1m)
+    expect receive("ann") == "bob leaves.\n"
+    expect receive("bob").ends_with("You were silent for too long. Goodbye.\n")
+  })
+}
+
+test "a code stops working once its seat is given up" with scenarios {
+  with_server(() => {
+    seat("creek", ["bob"])
+    refused = "! No seat in that room has that code.\n"
+    between_seasons = rejoin_line(send("ann", "join creek ann\nleave\n"))
+    expect send("ann", "{between_seasons}\n") == refused
+
+    in_season = rejoin_line(send("ann", "join creek ann\nstart 7\nleave\n"))
+    expect in_season != between_seasons
+    expect send("ann", "{between_seasons}\n") == refused
+    expect play_out(["bob"]).contains("bob and ann share the win!\n")
+    expect send("ann", "{in_season}\n") == refused
+  })
+}
+
+test "the same seed grows the same forest, but its cards and shoals can't be foreseen"
+    with scenarios {
+  with_server(() => {
+    openings = List.filled_by(6, i => {
+      seat("r{i}", ["a{i}", "b{i}"])
+      send("a{i}", "start 7\n")
+    })
+
+    floors = openings.map(opening => {
+      rows = opening.lines().filter(line => line.ends_with("|"))
+      rows.map(row => List.filled_by(12, column => row[3 + 6 * column]))
+    })
+
+    expect floors[0].size == 9 and floors.all(floor => floor == floors[0])
+    for start in ["Cards:", "The river:"] {
+      lines: List<Text> = openings.filter_map(
+        opening => copy try opening.lines().first_where(line => line.starts_with(start))
+      )
+      expect Set.of(lines).size > 1
+    }
+  })
+}
+
+test "each room has a clock of its own, and rejoining doesn't wind it" with scenarios {
+  with_server(() => {
+    rejoin = rejoin_line(send("cy", "join lake cy\n"))
+    _ = send("di", "join lake di\nstart 7\n")
+    wait(60s)
+    _ = start_season()
+    expect send("new", "{rejoin}\n").contains("cy is back.")
+    wait(61s)
+    expect receive("di").count("is out of time.") == 1
+    expect receive("ann") == ""
+  })
+}
+
+test "says that race a disconnect are each counted once, and the river moves once" with scenarios {
+  with_server(() => {
+    seat("creek", ["ann", "bob", "cy", "di"])
+    [eager, other, leaver, swimmer] = reach_says() else panic("four are playing")
+    _ = simulate(
+      only: [],
+      () => tasks.all(
+        () => send(eager, "river +1\nriver -1\n"),
+        () => send(other, "river +1\n"),
+        () => close(leaver),
+      ),
+    )
+
+    news = receive(swimmer)
+    expect news.count("has had a say.") == 3 and news.count("by itself") == 1
+    expect news.contains("The river falls to 5 (3 by itself, ")
   })
 }
