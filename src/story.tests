@@ -1,6 +1,6 @@
 import random
 import ./forest
-import ./game { Move, Say }
+import ./game { Move, PlayerCount, Say }
 
 const players: List<Text> = ["ann", "bob"]
 
@@ -71,4 +71,72 @@ test "the scores name the largest catch as the winner, and a tie is shared" {
 
       """)
   }
+}
+
+// Reads the board as a player would, and compares it with the game.
+fn expect_true_board(game: Game, names: [Text]) {
+  shown = board(game, names)
+  rows = shown.lines().filter(line => line.ends_with("|"))
+  for square in grid.all() {
+    cell = rows[square / 12][3 + 6 * (square % 12)..][..6]
+    height = game.floor.heights[square]
+    fill = if height < game.level { "~" } else { " " }
+    here = game.seats().filter(seat => game.dolphins[seat].square == square)
+    mark = match here {
+      [] => fill
+      [seat] => "ABCD"[seat..seat + 1]
+      else => "&"
+    }
+
+    fish = if game.fish[square] > 0 { "*{game.fish[square]}" } else { "" }
+    expect cell == "{height}{mark}{fish}{fill.repeat(4 - fish.size)}"
+  }
+
+  pools = shown.lines().filter(line => line.starts_with("Pool ") or line.starts_with("The river:"))
+  for seat, dolphin in game.dolphins {
+    letter = "ABCD"[seat..seat + 1]
+    expect shown.contains(
+      "{letter} is {names[seat]}, at {grid.name(dolphin.square)} with {dolphin.caught} fish"
+    )
+    listed = pools.filter(line => line.contains(", {letter}"))
+    expect listed.size == if game.is_stranded(seat) { 0 } else { 1 }
+    pool = water.pool_at(game.wet(), dolphin.square)
+    expect listed.all(line => line.contains(": {hunt.count_fish(pool, game.fish)} fish"))
+  }
+}
+
+// Returns a move that the prompt offers, which is as far as the card goes for a say.
+fn offered_move(game: Game, seat: Seat, asked: Str, edit rng: random.Rng) -> Move {
+  if game.phase is :draft {
+    numbers =
+      asked.words().filter_map(word => (try word.strip_prefix("[")).trim_suffix("]").to_int())
+    expect numbers.size == game.waiting.size + 1
+    return :draft(rng.choice(numbers) else panic("a card is spare"))
+  }
+
+  card = game.card_of(seat)
+  if game.phase is :say {
+    expect asked.ends_with("from -{card.say()} to +{card.say()}\n")
+    return :say(if rng.below(2) == 0 { -card.say() } else { card.say() })
+  }
+
+  expect asked.contains("at {grid.name(game.dolphins[seat].square)}, with {card.steps()} steps")
+  reach = game.reach(seat)
+  :swim(rng.choice(grid.all().filter(square => reach[square])) else panic("a swimmer is in water"))
+}
+
+test "all season, the board is true and only those whose turn it is are asked to move" (
+  seed: u32,
+  count: PlayerCount,
+) {
+  names: List<Text> = List.filled_by(count, seat => "p{seat}")
+  var game = Game(forest.grow(seed), count, random.new(seed)), rng = random.stream(seed, 1)
+  while game.waiting.first() is some(mover) {
+    if game.phase is :draft and game.waiting.size == count { expect_true_board(game, names) }
+    prompts = game.seats().map(seat => prompt(game, seat, names))
+    for seat, asked in prompts { expect asked.contains("> ") == game.is_turn_of(seat) }
+    _ = game.play(mover, offered_move(game, mover, prompts[mover], edit rng))
+  }
+
+  expect_true_board(game, names)
 }
