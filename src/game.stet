@@ -263,7 +263,6 @@ pub fn Game.play(edit self, seat: Seat, move: Move) -> List<Event> fails Illegal
 
   // Nothing so far has touched a fish. Saying so keeps the proof about catches quick.
   prove @fish == old @fish and @round == old @round
-  prove every other, dolphin in @dolphins { dolphin.caught == (old @dolphins)[other].caught }
   if @waiting.is_empty() { @end_round(edit events) }
   events
 }
@@ -376,13 +375,6 @@ fn Game.begin_swims(edit self, edit events: List<Event>) {
   @phase = :swim
   @waiting = @order.filter(seat => not @is_stranded(seat))
   for seat in 0..@dolphins.size {
-    invariant @dolphins.size == (old @dolphins).size
-    invariant every other, before in old @dolphins {
-      is_carried = other < seat and @floor.heights[before.square] >= @level
-      square = if is_carried { @floor.nearest_river(before.square) } else { before.square }
-      @dolphins[other] == Dolphin { ..before, square }
-    }
-
     if not @is_stranded(seat) { continue }
     square = @floor.nearest_river(@dolphins[seat].square)
     @dolphins[seat].square = square

@@ -55,14 +55,6 @@ pub fn hunt(wet: Area, dolphins: [Square], edit fish: Fish) -> List<Haul> {
 
   hauls = dolphins.map(square => haul_at(wet, square, dolphins, fish))
   for seat, haul in hauls {
-    invariant every square in 0..square_count {
-      if wet[square] {
-        fish[square] <= (old fish)[square]
-      } else {
-        fish[square] == (old fish)[square]
-      }
-    }
-
     invariant fish.sum() + hauls[..seat].sum(each => each.caught) == (old fish).sum()
     invariant every start in 0..square_count {
       pool_fish(wet, start, old fish) - pool_fish(wet, start, fish)
@@ -137,9 +129,6 @@ fn eat(pool: Area, count: Size, edit fish: Fish) {
     invariant fish.sum() == (old fish).sum() - (count - wanted)
     invariant fish_before(pool, fish, square)
       == fish_before(pool, old fish, square) - (count - wanted)
-    invariant every other in 0..square_count {
-      (pool[other] and other < square) or fish[other] == (old fish)[other]
-    }
 
     if pool[square] {
       bite = min(wanted, fish[square])

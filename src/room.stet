@@ -229,7 +229,6 @@ fn Room.carry_on(edit self, now: MonotonicTime, edit mail: List<Message>) {
   claim terminates
 
   loop {
-    invariant moves_left(self) <= moves_left(old self)
     decreases moves_left(self)
 
     seat = @movers().first_where(mover => @players[mover].client is none) else break

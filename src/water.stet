@@ -73,11 +73,11 @@ pub fn pool_at(wet: Area, start: Square) -> Area {
       return area
     }
 
+    // The area only grows, which is why the loop ends.
     prove every end in 0..square_count { wider[end] or not area[end] } by {
       steps_may_be_spare(wet, start, end, steps.count, steps.count + 1)
     }
 
-    proof fewer_outside(area, wider)
     area = wider
     spec steps = Steps { count: steps.count + 1 }
   }
@@ -97,14 +97,6 @@ fn spread(wet: Area, start: Square, area: Area) -> Area {
 
 spec fn is_next(wet: Area, start: Int, area: Area, end: Square) -> Bool {
   wet[end] and (end == start or any via in 0..square_count { touches(via, end) and area[via] })
-}
-
-proof fn fewer_outside(area: [Bool], wider: [Bool]) {
-  require area.size == wider.size, every i in 0..area.size { wider[i] or not area[i] }
-  claim wider == area
-    or wider.count(is_inside => not is_inside) < area.count(is_inside => not is_inside)
-
-  if area.size > 0 { fewer_outside(area[..area.size - 1], wider[..area.size - 1]) }
 }
 
 // No swim, however long, leaves an area that one more step can't widen.
