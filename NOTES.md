@@ -25,6 +25,8 @@ src/rules.txt has the rules as players read them. These are the rest.
 - When the season's level is lower than the last round's, 5 to 15 fish arrive in each of up to one more hollow than there are players, and otherwise in just one. The river gets 1 to 3 each round.
 - Players with the same largest catch share the win.
 - The dolphin of a player who has left keeps hunting and can win. Its moves are made at once, without waiting for the clock.
+- A say that's in stands if its player leaves. One who leaves before having their say is known to say 0, since that's the default move.
+- The clock is checked once a second, so a move that's less than a second late may still count.
 - A rejoin code works until the seat is given up: at once on leaving between seasons, and otherwise when the season ends. It also takes the seat from a connection that's still open.
 - Nobody can join a season that's under way, and anyone seated can start one. A room and its season end when its last player leaves.
 - Names of rooms and players are 1 to 16 ASCII letters or digits, and capitals are lowered.
