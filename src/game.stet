@@ -299,7 +299,7 @@ fn Game.swim_refusal(self, seat: Seat, end: Square) -> Illegal? {
 fn Game.apply(edit self, seat: Seat, move: Move) -> Event {
   proved require is_legal(self, seat, move)
   claim @waiting == (old @waiting).filter(other => other != seat)
-  claim move is :swim(_) or swimmers(self) == swimmers(old self)
+  claim move is :swim(_) or in_water(self) == in_water(old self)
   claim speakers(self) == speakers_after(old self, seat, move)
   claim @says == says_after(old self, seat, move) and @offer == offer_after(old self, move)
   claim @dolphins.size == (old @dolphins).size

@@ -88,11 +88,14 @@ spec fn goes_on(before: Game, after: Game, phase: Phase, waiting: [Seat]) -> Boo
 }
 
 // Those whose dolphins are in the water, in the order of play.
-spec fn swimmers(game: Game) -> [Seat] {
-  game.order.filter(
-    seat => game.dolphins.get(seat) is some(dolphin)
-      and game.floor.heights[dolphin.square] < game.level
-  )
+spec fn swimmers(game: Game) -> [Seat] { marked(game.order, in_water(game)) }
+
+spec fn in_water(game: Game) -> [Bool] {
+  game.dolphins.map(dolphin => game.floor.heights[dolphin.square] < game.level)
+}
+
+spec fn marked(seats: [Seat], marks: [Bool]) -> [Seat] {
+  seats.filter(seat => marks.get(seat) == true)
 }
 
 // Those who hold a river card.
