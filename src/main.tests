@@ -274,6 +274,18 @@ test "a player who falls far behind is dropped, and delays nobody" with scenario
   })
 }
 
+test "an opponent who keeps leaving and coming back can't get a player dropped" with scenarios {
+  with_server(() => {
+    seat("creek", ["ann"])
+    rejoin = rejoin_line(send("pest", "join creek thelongestname16\nstart 7\n"))
+
+    // Ann's link is slow, so she is a few seconds late in reading all this.
+    for _ in 0..50 { _ = send("pest", "leave\n{rejoin}\n".repeat(60)) }
+    expect not write_bytes("ann", "", 1s).is_closed()
+    expect send("ann", "look\n").contains("== Round 1 of 7")
+  })
+}
+
 test "only a player's own code gets their seat back" with scenarios {
   with_server(() => {
     rejoin = rejoin_line(send("ann", "join creek ann\n"))
