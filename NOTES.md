@@ -29,6 +29,7 @@ src/rules.txt has the rules as players read them. These are the rest.
 - The clock is checked once a second, so a move that's less than a second late may still count.
 - A rejoin code works until the seat is given up: at once on leaving between seasons, and otherwise when the season ends. It also takes the seat from a connection that's still open.
 - Nobody can join a season that's under way, and anyone seated can start one. A room and its season end when its last player leaves.
+- In any minute a room takes at most 20 joins, and a seat 20 rejoins, so that nobody can flood the others with news.
 - Names of rooms and players are 1 to 16 ASCII letters or digits, and capitals are lowered.
 - `rooms` lists the first 100 in alphabetical order, and counts the rest.
 - A connection is closed after 30 minutes of silence, a minute's pause within a line, a line over 256 bytes, a minute of not reading, or 64 KB of output that's waiting to be sent.

@@ -65,7 +65,7 @@ pub fn Lobby.join(edit self, edit tx: Tx, id: ClientId, room_name: Name, player:
   if @clients.at(id).room is not none { fail Refusal.already_seated }
   var mail = List<Message>()
   code = codec.hex(Random.bytes(16))
-  @rooms.get_or_insert(room_name, Room()).join(id, player, code, edit mail)
+  @rooms.get_or_insert(room_name, Room()).join(id, player, code, Clock.monotonic(), edit mail)
   @clients.at_to_edit(id).room = room_name
   @tell(edit tx, id, "If you're cut off, reconnect and type: rejoin {room_name} {code}\n")
   @deliver(edit tx, mail)
@@ -75,7 +75,7 @@ pub fn Lobby.rejoin(edit self, edit tx: Tx, id: ClientId, room_name: Name, code:
   if @clients.at(id).room is not none { fail Refusal.already_seated }
   var mail = List<Message>()
   edit room = @rooms.get_to_edit(room_name) else fail Refusal.no_such_seat
-  if room.rejoin(id, code, edit mail) is some(displaced) {
+  if room.rejoin(id, code, Clock.monotonic(), edit mail) is some(displaced) {
     @clients.at_to_edit(displaced).room = none
     @tell(edit tx, displaced, "Another connection has taken your seat, using your code.\n")
   }

@@ -1,7 +1,7 @@
 // These tests run the real main on a simulated network and clock, so a wait takes no time and a
 // race can be repeated.
 import tasks
-import server/scenarios { checkpoint, close, send_sigterm, wait, write_bytes }
+import server/scenarios { checkpoint, close, send_sigterm, wait, write_bytes, write_bytes_until }
 
 fn with_server(scenario: fn()) {
   scenarios.run(main, settings: ["--listen", "127.0.0.1:8090"], scenario)
@@ -265,9 +265,10 @@ test "a player who never reads or moves can't stop the season" with scenarios {
 test "a player who falls far behind is dropped, and delays nobody" with scenarios {
   with_server(() => {
     seat("creek", ["ann", "bob"])
-    for _ in 0..40 {
-      expect send("ann", "leave\njoin creek ann\n".repeat(60)).count("ann joins.") == 60
-    }
+
+    // Bob asks for more than his connection holds, and reads none of it.
+    _ = write_bytes_until("bob", "rules\n".repeat(200), 0s, _ => true)
+    expect send("ann", "leave\njoin creek ann\n".repeat(10)).count("ann joins.") == 10
 
     wait(2m)
     expect receive("ann") == "bob leaves.\n"

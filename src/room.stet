@@ -1,6 +1,7 @@
 // One room: its seats, and the season that's being played there. A room does no input or output.
 // It adds what it has to say to a list of messages, which the lobby delivers.
 import random
+import rate_limit { Window, WindowLimit }
 import sha256
 import ./chart
 import ./command { Name }
@@ -12,25 +13,31 @@ import ./water { Level }
 
 const turn_time = 2m
 
+// Everyone in a room hears of each arrival, so an endless stream of them would overflow an outbox.
+// A room counts its joins, but each seat counts its own rejoins, so nobody can use up another's.
+const arrival_limit = WindowLimit { n: 20, per: 1m }
+
 // Identifies one connection, and is never used again.
 pub type ClientId = Int
 
 pub data Message { to: ClientId, text: Text }
 
-pub table Refusal | advice: Str {
-  already_seated  | "You already have a seat."
-  not_seated      | "Take a seat first: join ROOM NAME"
-  room_full       | "That room is full."
-  name_taken      | "Someone in that room has that name."
-  no_such_seat    | "No seat in that room has that code."
-  too_few_players | "A season needs at least two players."
-  under_way       | "A season is already under way in that room."
-  not_started     | "No season is under way. Type start to begin one."
+pub table Refusal  | advice: Str {
+  already_seated   | "You already have a seat."
+  not_seated       | "Take a seat first: join ROOM NAME"
+  room_full        | "That room is full."
+  name_taken       | "Someone in that room has that name."
+  no_such_seat     | "No seat in that room has that code."
+  too_many_joins   | "Too many have come and gone in that room. Try again in a minute."
+  too_many_rejoins | "You've rejoined too often. Try again in a minute."
+  too_few_players  | "A season needs at least two players."
+  under_way        | "A season is already under way in that room."
+  not_started      | "No season is under way. Type start to begin one."
 }
 
 // A player who leaves during a season has no client, but their dolphin stays until it's over.
 // Whoever knows the secret `code` can take the seat.
-data Player { name: Name, client: ClientId?, code: Text }
+data Player { name: Name, client: ClientId?, code: Text, rejoins: Window = Window() }
 
 // Tells one turn from the next. All of a round's says are one turn, which is no single seat's.
 data Turn { round: Round, phase: Phase, seat: Seat? }
@@ -45,6 +52,7 @@ pub type Room {
   game: Game? = none,
   turn: Turn? = none,               // the last one that the players were prompted for
   deadline: MonotonicTime? = none,  // when that turn runs out
+  joins: Window = Window(),
 }
 
 spec fn is_away(players: [Player], seat: Int) -> Bool {
@@ -77,21 +85,39 @@ pub fn Room.is_deserted(self) -> Bool { @players.all(player => player.client is 
 
 pub fn Room.has_free_seat(self) -> Bool { @game is none and @players.size < max_players }
 
-pub fn Room.join(edit self, client: ClientId, name: Name, code: Str, edit mail: List<Message>) {
+pub fn Room.join(
+  edit self,
+  client: ClientId,
+  name: Name,
+  code: Str,
+  now: MonotonicTime,
+  edit mail: List<Message>,
+) {
   if @game is not none { fail Refusal.under_way }
   if @players.size >= max_players { fail Refusal.room_full }
   if @players.any(player => player.name == name) { fail Refusal.name_taken }
+  if @joins.try_take(arrival_limit, now) is :wait(_) { fail Refusal.too_many_joins }
   @players.push(Player { name, client, code })
   @announce("{name} joins. {@seating()}", edit mail)
 }
 
 // Returns the client that had the seat until now, since a dead connection can go unnoticed a while.
-pub fn Room.rejoin(edit self, client: ClientId, code: Str, edit mail: List<Message>) -> ClientId? {
+pub fn Room.rejoin(
+  edit self,
+  client: ClientId,
+  code: Str,
+  now: MonotonicTime,
+  edit mail: List<Message>,
+) -> ClientId? {
   // Coming back makes no move, and doesn't wind the clock.
   claim identical(self, Room { ..old self, players: @players })
 
   seat = @players.find_where(player => sha256.constant_time_eq(player.code, code))
     else fail Refusal.no_such_seat
+  if @players[seat].rejoins.try_take(arrival_limit, now) is :wait(_) {
+    fail Refusal.too_many_rejoins
+  }
+
   displaced = replace(edit @players[seat].client, client)
   @announce("{@players[seat].name} is back.\n", edit mail)
   mail.push(Message { to: client, text: @look(client) })

@@ -1,7 +1,10 @@
 // Clients 0 to 2 have just started a season.
 fn started_room(now: MonotonicTime) -> Room {
   var room = Room(), mail = List<Message>()
-  for client in 0..3 { room.join(client, "p{client}", "code{client}", edit mail) }
+  for client in 0..3 {
+    room.join(client, "p{client}", "code{client}", now, edit mail)
+  }
+
   room.start(7, random.new(1), now, edit mail)
   room
 }
@@ -26,6 +29,37 @@ test "what players are shown doesn't depend on a say until all the says are in" 
   expect shown[0] == shown[1] and shown[1] == shown[2]
 }
 
+test "a room takes 20 joins in any minute, and each seat 20 rejoins of its own" {
+  start = Clock.monotonic()
+  var room = Room(), mail = List<Message>()
+  room.join(0, "ann", "ann's", start, edit mail)
+  for _ in 0..18 {
+    room.join(1, "bob", "bob's", start, edit mail)
+    room.leave(1, start, edit mail)
+  }
+
+  expect room.join(1, "ann", "bob's", start, edit mail) fails Refusal.name_taken
+  room.join(1, "bob", "bob's", start, edit mail)
+  expect room.join(2, "cy", "cy's", start + 59s, edit mail) fails Refusal.too_many_joins
+
+  for client in 10..30 { _ = room.rejoin(client, "bob's", start, edit mail) }
+  expect room.rejoin(30, "bob's", start + 59s, edit mail) fails Refusal.too_many_rejoins
+  expect room.rejoin(31, "ann's", start + 59s, edit mail) == 0
+
+  room.join(2, "cy", "cy's", start + 1m, edit mail)
+  expect room.rejoin(30, "bob's", start + 1m, edit mail) == 29
+}
+
+test "a player who is cut off every three seconds always gets their seat back" {
+  var now = Clock.monotonic()
+  var room = started_room(now), mail = List<Message>()
+  for _ in 0..100 {
+    room.leave(0, now, edit mail)
+    now += 3s
+    expect room.rejoin(0, "code0", now, edit mail) is none
+  }
+}
+
 // What can happen while says are being given. A seat's first client has its number as an id.
 type Meanwhile =
   | say(seat: SomeSeat, here: Amount, there: Amount)
@@ -42,7 +76,10 @@ type Amount = Int where -1 <= it <= 1  // Every river card allows these.
 // Plays up to the says of a round, with as many river cards taken as can be.
 fn room_at_says(seed: Seed, players: PlayerCount, round: Round, now: MonotonicTime) -> Room {
   var room = Room(), mail = List<Message>()
-  for client in 0..players { room.join(client, "p{client}", "code{client}", edit mail) }
+  for client in 0..players {
+    room.join(client, "p{client}", "code{client}", now, edit mail)
+  }
+
   room.start(seed, random.new(seed), now, edit mail)
   while room.running().round < round or room.running().phase is not :say {
     last_card = room.running().offer.find_last_where(card => card is not none) else 0
@@ -72,7 +109,7 @@ fn Room.take_step(edit self, step: Meanwhile, is_here: Bool, now: MonotonicTime)
         mail.push(Message { to, text: @look(to) })
       :preview(level) => mail.push(Message { to: 0, text: @preview(level) })
       :leave(seat) if clients.get(seat) is some(some(id)) => @leave(id, now, edit mail)
-      :rejoin(seat) => _ = @rejoin(seat + max_players, "code{seat}", edit mail)
+      :rejoin(seat) => _ = @rejoin(seat + max_players, "code{seat}", now, edit mail)
       :wait(_) => @enforce_clock(now, edit mail)
       else => {}  // Nobody is in that seat.
     }
@@ -164,8 +201,9 @@ test "whoever comes and goes, the turn is with someone who is there" (steps: Lis
     seated = room.players.filter_map(player => player.client)
     {
       match step {
-        :join(id) if not seated.has(id) => room.join(id, "p{id}", "code{id}", edit mail)
-        :rejoin(id, owner) if not seated.has(id) => _ = room.rejoin(id, "code{owner}", edit mail)
+        :join(id) if not seated.has(id) => room.join(id, "p{id}", "code{id}", now, edit mail)
+        :rejoin(id, owner) if not seated.has(id) =>
+          _ = room.rejoin(id, "code{owner}", now, edit mail)
         :leave(id) if seated.has(id) => room.leave(id, now, edit mail)
         :move(id) if seated.has(id) =>
           room.play(id, room.game?.default_move() else :stay, now, edit mail)
