@@ -346,6 +346,17 @@ test "a connection is closed after 30 minutes of silence, or a minute's pause in
   })
 }
 
+test "a player who waited long for a friend still gets two minutes for a turn" with scenarios {
+  with_server(() => {
+    seat("creek", ["ann"])
+    wait(29m)
+    _ = send("bob", "join creek bob\nstart 7\ntake 1\n")
+    expect receive("ann").ends_with("> Draft a card: take NUMBER\n")
+    wait(90s)
+    expect send("ann", "take 2\n").starts_with("ann takes river ")
+  })
+}
+
 test "a code stops working once its seat is given up" with scenarios {
   with_server(() => {
     seat("creek", ["bob"])
