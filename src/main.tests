@@ -357,6 +357,46 @@ test "a player who waited long for a friend still gets two minutes for a turn" w
   })
 }
 
+// These stop a little short of half an hour and of two minutes, since a scene's reads take time.
+type SecondsWaited = Int where 0 <= it <= 29 * 60
+type SecondsThinking = Int where 0 <= it <= 105
+
+// A client may send the first few bytes of a move before its player stops to think.
+type BytesAhead = Int where 0 <= it <= 4
+
+test "players who answer each prompt in time make all of their own moves" (
+  count: game.PlayerCount,
+  waited: SecondsWaited,
+  thinking: SecondsThinking,
+  ahead: BytesAhead,
+) with scenarios {
+  with_server(() => {
+    names: List<Str> = ["ann", "bob", "cy", "di"]
+    players = names[..count]
+    seat("creek", players)
+    wait(Duration.from_seconds(waited))
+    var unread = players.map(player => if player == "ann" { send(player, "start\n") } else { "" })
+    for _ in 0..100 {
+      for i, player in players { unread[i].add(receive(player)) }
+      expect unread.all(news => not news.contains(" leaves.") and not news.contains("out of time"))
+      expect unread.all(news => not news.contains("Goodbye"))
+      if unread.all(news => news.contains("The season is over")) { return }
+
+      moves = unread.map(news => answer(news))
+      for i, player in players {
+        unread[i] = if moves[i] is some(move) { send(player, move[..ahead]) } else { "" }
+      }
+
+      wait(Duration.from_seconds(thinking))
+      for i, player in players {
+        if moves[i] is some(move) { unread[i].add(send(player, move[ahead..])) }
+      }
+    }
+
+    panic("the season didn't end")
+  })
+}
+
 test "a code stops working once its seat is given up" with scenarios {
   with_server(() => {
     seat("creek", ["bob"])
