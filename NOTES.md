@@ -32,4 +32,5 @@ src/rules.txt has the rules as players read them. These are the rest.
 - In any minute a room takes at most 20 joins, and a seat 20 rejoins, so that nobody can flood the others with news.
 - Names of rooms and players are 1 to 16 ASCII letters or digits, and capitals are lowered.
 - `rooms` lists the first 100 in alphabetical order, and counts the rest.
-- A connection is closed after 30 minutes of silence, a minute's pause within a line, a line over 256 bytes, a minute of not reading, or 64 KB of output that's waiting to be sent.
+- A connection is closed after a line over 256 bytes, a minute of not reading, or 64 KB of output that's waiting to be sent.
+- It's also closed after 30 minutes of silence, or a minute's pause within a line, but not until its player's season is over.

@@ -123,6 +123,10 @@ fn Lobby.unseat(edit self, edit tx: Tx, id: ClientId, name: Name) {
   @deliver(edit tx, mail)
 }
 
+pub fn Lobby.is_playing(self, id: ClientId) -> Bool {
+  @clients.at(id).room is some(name) and @rooms.at(name).is_under_way()
+}
+
 pub fn Lobby.has_output(self, id: ClientId) -> Bool { not @clients.at(id).outbox.text.is_empty() }
 
 pub fn Lobby.take_outbox(edit self, id: ClientId) -> Outbox {

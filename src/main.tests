@@ -357,6 +357,20 @@ test "a player who waited long for a friend still gets two minutes for a turn" w
   })
 }
 
+test "players who stay silent all season are told the scores, and then dropped" with scenarios {
+  with_server(() => {
+    _ = start_season()
+    wait(90m, jumps: 90 * 60)  // This lets the clock be checked every second.
+    for player in ["ann", "bob"] {
+      news = receive(player)
+      expect news.contains("ann and bob share the win!\n")
+      expect news.ends_with("You were silent for too long. Goodbye.\n")
+    }
+
+    expect send("cy", "join creek cy\n").contains("Seated: cy.")
+  })
+}
+
 // These stop a little short of half an hour and of two minutes, since a scene's reads take time.
 type SecondsWaited = Int where 0 <= it <= 29 * 60
 type SecondsThinking = Int where 0 <= it <= 105

@@ -83,6 +83,8 @@ pub fn Room.new() -> Room { Room {} }
 
 pub fn Room.is_deserted(self) -> Bool { @players.all(player => player.client is none) }
 
+pub fn Room.is_under_way(self) -> Bool { @game is not none }
+
 pub fn Room.has_free_seat(self) -> Bool { @game is none and @players.size < max_players }
 
 pub fn Room.join(

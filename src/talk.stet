@@ -36,6 +36,7 @@ pub fn handle_connection(edit connection: listener.Connection) {
     connection.send(outbox.text)
     if outbox.is_last { return }
 
+    set_timeouts(edit connection, visit.id)
     connection.mark_idle()  // A shutdown doesn't wait for a connection that is between commands.
     line = connection.read_line_or(
       max_line_size,
@@ -58,6 +59,14 @@ pub fn handle_connection(edit connection: listener.Connection) {
       })
     }
   }
+}
+
+// In a season only the room's clock may hurry a player, since a closed connection loses its turns.
+// That clock also sees that the season ends. Its start and its end are news, so this runs at both.
+fn set_timeouts(edit connection: listener.Connection, id: ClientId) {
+  is_playing = shared_state.read(Shared, state => state.is_playing(id))
+  connection.idle_timeout = if is_playing { forever } else { options.idle_timeout }
+  connection.read_timeout = if is_playing { forever } else { options.read_timeout }
 }
 
 fn run(id: ClientId, parsed: Command) {
