@@ -63,6 +63,10 @@ spec fn is_seat_of(players: [Player], seat: Int, client: ClientId) -> Bool {
   players.get(seat)?.client == client
 }
 
+spec fn is_past(deadline: MonotonicTime?, now: MonotonicTime) -> Bool {
+  deadline is some(end) and end <= now
+}
+
 spec fn moves_left(room: Room) -> Int {
   if room.game is some(running) { game.most_moves_left(running) } else { 0 }
 }
@@ -81,7 +85,11 @@ spec fn is_carried_on(before: Room, after: Room, now: MonotonicTime) -> Bool {
 
 pub fn Room.new() -> Room { Room {} }
 
-pub fn Room.is_deserted(self) -> Bool { @players.all(player => player.client is none) }
+pub fn Room.is_deserted(self) -> Bool {
+  claim result == every seat in 0..@players.size { is_away(@players, seat) }
+
+  @players.all(player => player.client is none)
+}
 
 pub fn Room.is_under_way(self) -> Bool { @game is not none }
 
@@ -187,16 +195,15 @@ pub fn Room.is_overdue(self, now: MonotonicTime) -> Bool {
 // Moves for whoever has let their turn run out.
 pub fn Room.enforce_clock(edit self, now: MonotonicTime, edit mail: List<Message>) {
   claim before Game.play(_, seat, _) {
-    old @deadline is some(deadline)
-      and now >= deadline
+    is_past(old @deadline, now)
       and old @game is some(game)
       and (game.is_turn_of(seat) or is_away(old @players, seat))
   }
 
-  claim if (old self).is_overdue(now) { is_carried_on(old self, self, now) }
+  claim if is_past(old @deadline, now) { is_carried_on(old self, self, now) }
 
   // Stalling can't hold up the season.
-  claim if (old self).is_overdue(now) and old @game is some(game) and not game.waiting.is_empty() {
+  claim if is_past(old @deadline, now) and old @game is some(game) and not game.waiting.is_empty() {
     moves_left(self) < moves_left(old self)
   }
 
