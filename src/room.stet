@@ -122,6 +122,17 @@ pub fn Room.rejoin(
   // Coming back makes no move, and doesn't wind the clock.
   claim identical(self, Room { ..old self, players: @players })
 
+  // A seat changes hands only for its own code, and then goes to the client who gave it.
+  claim @players.size == (old @players).size
+  claim every seat, before in old @players {
+    @players[seat].code == before.code
+      and (@players[seat].client == before.client or (before.code == code and succeeds))
+  }
+
+  claim if succeeds {
+    @players.any(player => player.code == code and player.client == client)
+  }
+
   seat = @players.find_where(player => sha256.constant_time_eq(player.code, code))
     else fail Refusal.no_such_seat
   if @players[seat].rejoins.try_take(arrival_limit, now) is :wait(_) {
