@@ -3,7 +3,7 @@
 part of game
 
 // A move has to be made in turn, and be of the kind that the phase is for.
-spec fn is_legal(game: Game, seat: Int, move: Move) -> Bool {
+pub spec fn is_legal(game: Game, seat: Int, move: Move) -> Bool {
   dolphin = game.dolphins.get(seat) else return false
   is_next = game.waiting.first() == seat
   match move {

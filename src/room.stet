@@ -6,7 +6,7 @@ import sha256
 import ./chart
 import ./command { Name }
 import ./forest { Seed }
-import ./game { Game, Move, Phase, PlayerCount, Seat, max_players }
+import ./game { Game, Move, Phase, PlayerCount, Seat, is_legal, max_players }
 import ./season { Round }
 import ./story
 import ./water { Level }
@@ -193,6 +193,13 @@ pub fn Room.play(
   }
 
   claim if succeeds { is_carried_on(old self, self, now) }
+
+  // The room refuses only what the game's rules do.
+  claim if fails and old @game is some(game) {
+    any seat in 0..(old @players).size {
+      is_seat_of(old @players, seat, client) and not is_legal(game, seat, move)
+    }
+  }
 
   if @game is none { fail Refusal.not_started }
   @make_move(@seat_of(client), move, edit mail)
