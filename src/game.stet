@@ -157,6 +157,7 @@ pub fn Game.outlook(self) -> (Level, Level) {
 pub fn Game.default_move(self) -> Move {
   require @phase is not :over and not @waiting.is_empty()
   claim never panics
+  claim is_default(self, result)
   claim every seat in 0..@dolphins.size {
     if @is_turn_of(seat) { is_legal(self, seat, result) }
   }

@@ -19,6 +19,17 @@ pub spec fn is_legal(game: Game, seat: Int, move: Move) -> Bool {
   }
 }
 
+// What rules.txt promises a player who leaves or runs out of time: to pass over no card, to stay
+// and to say 0.
+pub spec fn is_default(game: Game, move: Move) -> Bool {
+  match move {
+    :draft(number) => every i in 0..game.offer.size { i + 1 >= number or game.offer[i] is none }
+    :swim(_) => false
+    :stay => true
+    :say(amount) => amount == 0
+  }
+}
+
 spec fn is_within(amount: Int, card: Card?) -> Bool {
   card is some(held) and -held.say() <= amount <= held.say()
 }

@@ -6,7 +6,7 @@ import sha256
 import ./chart
 import ./command { Name }
 import ./forest { Seed }
-import ./game { Game, Move, Phase, PlayerCount, Seat, is_legal, max_players }
+import ./game { Game, Move, Phase, PlayerCount, Seat, is_default, is_legal, max_players }
 import ./season { Round }
 import ./story
 import ./water { Level }
@@ -146,8 +146,9 @@ pub fn Room.rejoin(
 }
 
 pub fn Room.leave(edit self, client: ClientId, now: MonotonicTime, edit mail: List<Message>) {
-  claim before Game.play(_, seat, _) {
-    is_away(old @players, seat) or is_seat_of(old @players, seat, client)
+  claim before Game.play(position, seat, made) {
+    is_default(position, made)
+      and (is_away(old @players, seat) or is_seat_of(old @players, seat, client))
   }
 
   claim old @game is none or @is_deserted() or is_carried_on(old self, self, now)
@@ -169,7 +170,10 @@ pub fn Room.start(
   now: MonotonicTime,
   edit mail: List<Message>,
 ) {
-  claim before Game.play(_, seat, _) { is_away(old @players, seat) }
+  claim before Game.play(position, seat, made) {
+    is_default(position, made) and is_away(old @players, seat)
+  }
+
   claim if succeeds { is_carried_on(old self, self, now) }
 
   if @game is not none { fail Refusal.under_way }
@@ -188,8 +192,9 @@ pub fn Room.play(
   edit mail: List<Message>,
 ) {
   // A client's move is made as it was given, for their own seat and no other player who is there.
-  claim before Game.play(_, seat, made) {
-    is_away(old @players, seat) or (is_seat_of(old @players, seat, client) and made == move)
+  claim before Game.play(position, seat, made) {
+    (is_away(old @players, seat) and is_default(position, made))
+      or (is_seat_of(old @players, seat, client) and made == move)
   }
 
   claim if succeeds { is_carried_on(old self, self, now) }
@@ -212,8 +217,9 @@ pub fn Room.is_overdue(self, now: MonotonicTime) -> Bool {
 
 // Moves for whoever has let their turn run out.
 pub fn Room.enforce_clock(edit self, now: MonotonicTime, edit mail: List<Message>) {
-  claim before Game.play(_, seat, _) {
-    is_past(old @deadline, now)
+  claim before Game.play(position, seat, made) {
+    is_default(position, made)
+      and is_past(old @deadline, now)
       and old @game is some(game)
       and (game.is_turn_of(seat) or is_away(old @players, seat))
   }
@@ -276,7 +282,10 @@ fn Room.movers(self) -> List<Seat> {
 
 // Moves for any players who have left, and then prompts for the next turn or ends the season.
 fn Room.carry_on(edit self, now: MonotonicTime, edit mail: List<Message>) {
-  claim before Game.play(_, seat, _) { is_away(old @players, seat) }
+  claim before Game.play(position, seat, made) {
+    is_default(position, made) and is_away(old @players, seat)
+  }
+
   claim is_carried_on(old self, self, now)
   claim moves_left(self) <= moves_left(old self)
   claim terminates
