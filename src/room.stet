@@ -199,7 +199,11 @@ pub fn Room.play(
 
   claim if succeeds { is_carried_on(old self, self, now) }
 
-  // The room refuses only what the game's rules do.
+  // A move that isn't refused is made, and the room refuses only what the game's rules do.
+  claim if succeeds {
+    Game.play(move: move) returned _ and moves_left(self) < moves_left(old self)
+  }
+
   claim if fails and old @game is some(game) {
     any seat in 0..(old @players).size {
       is_seat_of(old @players, seat, client) and not is_legal(game, seat, move)
