@@ -63,6 +63,17 @@ spec fn is_seat_of(players: [Player], seat: Int, client: ClientId) -> Bool {
   players.get(seat)?.client == client
 }
 
+// Whether all who were there `before` still are, apart from any `leaver`. During a season each has
+// the same seat, and so the same dolphin.
+spec fn keeps_seats(before: [Player], after: Room, leaver: ClientId?) -> Bool {
+  every seat, player in before {
+    player.client is none
+      or player.client == leaver
+      or after.players.get(seat) == player
+      or (after.game is none and after.players.has(player))
+  }
+}
+
 spec fn is_past(deadline: MonotonicTime?, now: MonotonicTime) -> Bool {
   deadline is some(end) and end <= now
 }
@@ -103,6 +114,8 @@ pub fn Room.join(
   now: MonotonicTime,
   edit mail: List<Message>,
 ) {
+  claim keeps_seats(old @players, self, leaver: none)
+
   if @game is not none { fail Refusal.under_way }
   if @players.size >= max_players { fail Refusal.room_full }
   if @players.any(player => player.name == name) { fail Refusal.name_taken }
@@ -152,6 +165,7 @@ pub fn Room.leave(edit self, client: ClientId, now: MonotonicTime, edit mail: Li
   }
 
   claim old @game is none or @is_deserted() or is_carried_on(old self, self, now)
+  claim keeps_seats(old @players, self, leaver: client)
 
   seat = @seat_of(client)
   @players[seat].client = none
@@ -175,6 +189,7 @@ pub fn Room.start(
   }
 
   claim if succeeds { is_carried_on(old self, self, now) }
+  claim keeps_seats(old @players, self, leaver: none)
 
   if @game is not none { fail Refusal.under_way }
   count = PlayerCount.of(@players.size) else fail Refusal.too_few_players
@@ -198,6 +213,7 @@ pub fn Room.play(
   }
 
   claim if succeeds { is_carried_on(old self, self, now) }
+  claim keeps_seats(old @players, self, leaver: none)
 
   // A move that isn't refused is made, and the room refuses only what the game's rules do.
   claim if succeeds {
@@ -229,6 +245,7 @@ pub fn Room.enforce_clock(edit self, now: MonotonicTime, edit mail: List<Message
   }
 
   claim if is_past(old @deadline, now) { is_carried_on(old self, self, now) }
+  claim keeps_seats(old @players, self, leaver: none)
 
   // Stalling can't hold up the season.
   claim if is_past(old @deadline, now) and old @game is some(game) and not game.waiting.is_empty() {
@@ -291,6 +308,7 @@ fn Room.carry_on(edit self, now: MonotonicTime, edit mail: List<Message>) {
   }
 
   claim is_carried_on(old self, self, now)
+  claim keeps_seats(old @players, self, leaver: none)
   claim moves_left(self) <= moves_left(old self)
   claim terminates
 
