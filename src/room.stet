@@ -82,6 +82,15 @@ spec fn moves_left(room: Room) -> Int {
   if room.game is some(running) { game.most_moves_left(running) } else { 0 }
 }
 
+// A season never goes back to an earlier phase, or to a player who has moved in this one.
+spec fn is_no_earlier(before: Room, after: Room) -> Bool {
+  earlier = before.game else return true
+  later = after.game else return true
+  if later.round != earlier.round { return later.round > earlier.round }
+  if later.phase != earlier.phase { return Int(later.phase) > Int(earlier.phase) }
+  later.waiting.all(seat => earlier.waiting.has(seat))
+}
+
 // Whether the season is over, or else waits only for players who are there. Their two minutes began
 // `now`, unless it's the same turn as `before`.
 spec fn is_carried_on(before: Room, after: Room, now: MonotonicTime) -> Bool {
@@ -215,6 +224,15 @@ pub fn Room.play(
   claim if succeeds { is_carried_on(old self, self, now) }
   claim keeps_seats(old @players, self, leaver: none)
 
+  // Whoever is next gets two minutes of their own, but a say buys the other speakers no time.
+  claim if succeeds
+      and old @game is some(before)
+      and old @turn == turn_in(before)
+      and @game is some(after) {
+    @deadline
+      == if move is :say(_) and after.round == before.round { old @deadline } else { now + 2m }
+  }
+
   // A move that isn't refused is made, and the room refuses only what the game's rules do.
   claim if succeeds {
     Game.play(move: move) returned _ and moves_left(self) < moves_left(old self)
@@ -283,6 +301,7 @@ fn Room.make_move(edit self, seat: Seat, move: Move, edit mail: List<Message>) {
 
 fn Room.make_default_move(edit self, seat: Seat, edit mail: List<Message>) {
   claim 0 <= moves_left(self) < moves_left(old self)
+  claim is_no_earlier(old self, self)
 
   @make_move(seat, @running().default_move(), edit mail) catch _ {
     panic("the default move is legal for whoever has the turn")
@@ -310,9 +329,11 @@ fn Room.carry_on(edit self, now: MonotonicTime, edit mail: List<Message>) {
   claim is_carried_on(old self, self, now)
   claim keeps_seats(old @players, self, leaver: none)
   claim moves_left(self) <= moves_left(old self)
+  claim is_no_earlier(old self, self)
   claim terminates
 
   loop {
+    invariant is_no_earlier(old self, self)
     decreases moves_left(self)
 
     seat = @movers().first_where(mover => @players[mover].client is none) else break
