@@ -166,6 +166,26 @@ test "a round goes from the draft to the hunt" with scenarios {
   })
 }
 
+test "a map floods the squares below the level that was asked for, and moves nothing"
+    with scenarios {
+  with_server(() => {
+    _ = start_season()
+    board = send("ann", "look\n")
+    for level in 1..=7 {
+      rows = send("ann", "map {level}\n").lines().filter(line => line.ends_with("|"))
+      expect rows.size == 9
+      for row in rows {
+        for cell in row.bytes[3..][..12 * 6].chunks(6) {
+          expect cell.has('~') == (Int(cell[0]) - '0' < level)
+        }
+      }
+    }
+
+    expect send("ann", "look\n") == board
+    expect receive("bob") == ""
+  })
+}
+
 test "nobody is told a say as players leave, rejoin and run out of time" with scenarios {
   amount = each("-1", "0", "+1")
   with_server(() => {
