@@ -11,6 +11,7 @@ SPEC.md is a short brief. These are the readings that were chosen, for the owner
 - **Should an absent player's say be secret too?** One who leaves before having their say is known to say 0, since that's the default move. A random say would be secret, but could strand their own dolphin.
 - **Should a late move be refused?** The clock is checked once a second, so a move that's less than a second late may still count. Checking it at each move would make the limit exact.
 - **Should a room be private?** Anyone can find a room, take its free seats or its 20 joins a minute, and start its season. A password would keep strangers out.
+- **Should a season outlast a restart, or a connection be encrypted?** Neither is so here. Saving rooms would need a folder for the server's data. TLS would hide says and rejoin codes from someone on the network, but a plain client such as nc doesn't speak it.
 
 ## Rules that must always hold
 1. My dolphin swims only through connected squares that are under water, and no further than my card allows. Any such swim is open to me.
