@@ -35,9 +35,15 @@ pub table Refusal  | advice: Str {
   not_started      | "No season is under way. Type start to begin one."
 }
 
-// A player who leaves during a season has no client, but their dolphin stays until it's over.
+// The dolphin of a player who has left stays until the season is over.
+type Presence = connected(ClientId) | left
+
 // Whoever knows the secret `code` can take the seat.
-data Player { name: Name, client: ClientId?, code: Text, rejoins: Window = Window() }
+data Player { name: Name, presence: Presence, code: Text, rejoins: Window = Window() }
+
+fn Player.client(self) -> ClientId? {
+  if @presence is :connected(client) { client } else { none }
+}
 
 // Tells one turn from the next. All of a round's says are one turn, which is no single seat's.
 data Turn { round: Round, phase: Phase, seat: Seat? }
@@ -55,20 +61,20 @@ pub type Room {
   joins: Window = Window(),
 }
 
-spec fn is_away(players: [Player], seat: Int) -> Bool {
-  players.get(seat) is some(player) and player.client is none
+spec fn has_left(players: [Player], seat: Int) -> Bool {
+  players.get(seat) is some(player) and player.presence is :left
 }
 
 spec fn is_seat_of(players: [Player], seat: Int, client: ClientId) -> Bool {
-  players.get(seat)?.client == client
+  players.get(seat) is some(player) and player.presence == :connected(client)
 }
 
 // Whether all who were there `before` still are, apart from any `leaver`. During a season each has
 // the same seat, and so the same dolphin.
 spec fn keeps_seats(before: [Player], after: Room, leaver: ClientId?) -> Bool {
   every seat, player in before {
-    player.client is none
-      or player.client == leaver
+    player.presence is :left
+      or (player.presence is :connected(client) and client == leaver)
       or after.players.get(seat) == player
       or (after.game is none and after.players.has(player))
   }
@@ -97,7 +103,7 @@ spec fn is_carried_on(before: Room, after: Room, now: MonotonicTime) -> Bool {
   game = after.game else return after.deadline is none
   game.phase is not :over
     and (every seat in 0..game.dolphins.size {
-      not (game.is_turn_of(seat) and is_away(after.players, seat))
+      not (game.is_turn_of(seat) and has_left(after.players, seat))
     })
     and after.turn == turn_in(game)
     and after.deadline == if after.turn == before.turn { before.deadline } else { now + 2m }
@@ -106,9 +112,9 @@ spec fn is_carried_on(before: Room, after: Room, now: MonotonicTime) -> Bool {
 pub fn Room.new() -> Room { Room {} }
 
 pub fn Room.is_deserted(self) -> Bool {
-  claim result == every seat in 0..@players.size { is_away(@players, seat) }
+  claim result == every seat in 0..@players.size { has_left(@players, seat) }
 
-  @players.all(player => player.client is none)
+  @players.all(player => player.presence is :left)
 }
 
 pub fn Room.is_under_way(self) -> Bool { @game is not none }
@@ -129,7 +135,7 @@ pub fn Room.join(
   if @players.size >= max_players { fail Refusal.room_full }
   if @players.any(player => player.name == name) { fail Refusal.name_taken }
   if @joins.try_take(arrival_limit, now) is :wait(_) { fail Refusal.too_many_joins }
-  @players.push(Player { name, client, code })
+  @players.push(Player { name, presence: :connected(client), code })
   @announce("{name} joins. {@seating()}", edit mail)
 }
 
@@ -148,11 +154,11 @@ pub fn Room.rejoin(
   claim @players.size == (old @players).size
   claim every seat, before in old @players {
     @players[seat].code == before.code
-      and (@players[seat].client == before.client or (before.code == code and succeeds))
+      and (@players[seat].presence == before.presence or (before.code == code and succeeds))
   }
 
   claim if succeeds {
-    @players.any(player => player.code == code and player.client == client)
+    @players.any(player => player.code == code and player.presence == :connected(client))
   }
 
   seat = @players.find_where(player => sha256.constant_time_eq(player.code, code))
@@ -161,7 +167,8 @@ pub fn Room.rejoin(
     fail Refusal.too_many_rejoins
   }
 
-  displaced = replace(edit @players[seat].client, client)
+  displaced = @players[seat].client()
+  @players[seat].presence = :connected(client)
   @announce("{@players[seat].name} is back.\n", edit mail)
   mail.push(Message { to: client, text: @look(client) })
   displaced
@@ -170,14 +177,14 @@ pub fn Room.rejoin(
 pub fn Room.leave(edit self, client: ClientId, now: MonotonicTime, edit mail: List<Message>) {
   claim before Game.play(position, seat, made) {
     is_default(position, made)
-      and (is_away(old @players, seat) or is_seat_of(old @players, seat, client))
+      and (has_left(old @players, seat) or is_seat_of(old @players, seat, client))
   }
 
   claim old @game is none or @is_deserted() or is_carried_on(old self, self, now)
   claim keeps_seats(old @players, self, leaver: client)
 
   seat = @seat_of(client)
-  @players[seat].client = none
+  @players[seat].presence = :left
   @announce("{@players[seat].name} leaves.\n", edit mail)
   if @game is none {
     _ = @players.remove(seat)
@@ -194,7 +201,7 @@ pub fn Room.start(
   edit mail: List<Message>,
 ) {
   claim before Game.play(position, seat, made) {
-    is_default(position, made) and is_away(old @players, seat)
+    is_default(position, made) and has_left(old @players, seat)
   }
 
   claim if succeeds { is_carried_on(old self, self, now) }
@@ -217,7 +224,7 @@ pub fn Room.play(
 ) {
   // A client's move is made as it was given, for their own seat and no other player who is there.
   claim before Game.play(position, seat, made) {
-    (is_away(old @players, seat) and is_default(position, made))
+    (has_left(old @players, seat) and is_default(position, made))
       or (is_seat_of(old @players, seat, client) and made == move)
   }
 
@@ -259,7 +266,7 @@ pub fn Room.enforce_clock(edit self, now: MonotonicTime, edit mail: List<Message
     is_default(position, made)
       and is_past(old @deadline, now)
       and old @game is some(game)
-      and (game.is_turn_of(seat) or is_away(old @players, seat))
+      and (game.is_turn_of(seat) or has_left(old @players, seat))
   }
 
   claim if is_past(old @deadline, now) { is_carried_on(old self, self, now) }
@@ -323,7 +330,7 @@ fn Room.movers(self) -> List<Seat> {
 // Moves for any players who have left, and then prompts for the next turn or ends the season.
 fn Room.carry_on(edit self, now: MonotonicTime, edit mail: List<Message>) {
   claim before Game.play(position, seat, made) {
-    is_default(position, made) and is_away(old @players, seat)
+    is_default(position, made) and has_left(old @players, seat)
   }
 
   claim is_carried_on(old self, self, now)
@@ -336,7 +343,7 @@ fn Room.carry_on(edit self, now: MonotonicTime, edit mail: List<Message>) {
     invariant is_no_earlier(old self, self)
     decreases moves_left(self)
 
-    seat = @movers().first_where(mover => @players[mover].client is none) else break
+    seat = @movers().first_where(mover => @players[mover].presence is :left) else break
     @make_default_move(seat, edit mail)
   }
 
@@ -346,7 +353,7 @@ fn Room.carry_on(edit self, now: MonotonicTime, edit mail: List<Message>) {
   @turn = turn
   @deadline = now + turn_time
   for seat, player in @players {
-    to = player.client else continue
+    to = player.client() else continue
     mail.push(Message { to, text: story.prompt(@running(), seat, @names()) })
   }
 }
@@ -355,7 +362,7 @@ fn Room.end_season(edit self, edit mail: List<Message>) {
   @game = none
   @turn = none
   @deadline = none
-  @players.retain(player => player.client is not none)
+  @players.retain(player => player.presence is :connected(_))
   @announce(@seating(), edit mail)
 }
 
@@ -367,12 +374,12 @@ fn Room.seating(self) -> Text {
 }
 
 fn Room.seat_of(self, client: ClientId) -> Seat {
-  @players.find_where(player => player.client == client)
+  @players.find_where(player => player.client() == client)
     else panic("the lobby only sends a room its own players")
 }
 
 fn Room.announce(self, text: Str, edit mail: List<Message>) {
   for player in @players {
-    if player.client is some(to) { mail.push(Message { to, text }) }
+    if player.client() is some(to) { mail.push(Message { to, text }) }
   }
 }

@@ -98,7 +98,7 @@ fn room_at_says(seed: Seed, players: PlayerCount, round: Round, now: MonotonicTi
 // Returns all that a step sends. A say is its `here` in the first world, and `there` in the other.
 fn Room.take_step(edit self, step: Meanwhile, is_here: Bool, now: MonotonicTime) -> List<Message> {
   var mail = List<Message>()
-  clients = @players.map(player => player.client)
+  clients = @players.map(player => player.client())
   {
     match step {
       :say(seat, here, there) if clients.get(seat) is some(some(id)) =>
@@ -198,7 +198,7 @@ test "whoever comes and goes, the turn is with someone who is there" (steps: Lis
   var room = started_room(now)
   for step in steps {
     var mail = List<Message>()
-    seated = room.players.filter_map(player => player.client)
+    seated = room.players.filter_map(player => player.client())
     {
       match step {
         :join(id) if not seated.has(id) => room.join(id, "p{id}", "code{id}", now, edit mail)
@@ -220,10 +220,10 @@ test "whoever comes and goes, the turn is with someone who is there" (steps: Lis
       room.enforce_clock(now, edit mail)
     }
 
-    expect mail.all(message => room.players.any(player => player.client == message.to))
+    expect mail.all(message => room.players.any(player => player.client() == message.to))
     if room.game is none { continue }
     expect room.movers().size > 0
-    expect room.movers().all(seat => room.players[seat].client is not none)
+    expect room.movers().all(seat => room.players[seat].client() is not none)
     expect room.is_overdue(now + turn_time) and not room.is_overdue(now)
   }
 }
