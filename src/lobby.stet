@@ -89,6 +89,10 @@ pub fn Lobby.leave(edit self, edit tx: Tx, id: ClientId) {
   @tell(edit tx, id, "You leave the room.\n")
 }
 
+pub fn Lobby.quit(edit self, edit tx: Tx, id: ClientId) {
+  if @clients.at(id).room is some(name) { @unseat(edit tx, id, name) }
+}
+
 pub fn Lobby.ask_room(edit self, edit tx: Tx, id: ClientId, request: Request) {
   name = @room_of(id)
   var mail = List<Message>()

@@ -37,6 +37,27 @@ fn start_season() -> (Text, Text) {
   if is_ann_first { ("ann", "bob") } else { ("bob", "ann") }
 }
 
+// `ann` is the name of whoever drafts first, and `bob` is the other's.
+data TimedSeason { ann: Text, bob: Text, rejoin_lines: Map<Text, Text>, start_ms: Int }
+
+fn start_timed_season() -> TimedSeason {
+  names: List<Text> = ["ann", "bob"]
+  rejoin_lines = Map.of(names, name => (name, rejoin_line(send(name, "join creek {name}\n"))))
+  start_ms = checkpoint().at
+  first = if send("ann", "start 7\n").contains("> Draft a card") { 0 } else { 1 }
+  _ = receive("bob")
+  TimedSeason { ann: names[first], bob: names[1 - first], rejoin_lines, start_ms }
+}
+
+// Waits until it's this long since the season started.
+fn TimedSeason.wait_until(self, time: Duration) {
+  elapsed = Duration.from_ms(checkpoint().at - @start_ms)
+  expect elapsed <= time
+  wait(time - elapsed)
+}
+
+fn TimedSeason.rejoin(self, player: Str) -> Text { send(player, "{@rejoin_lines[player]}\n") }
+
 // Has ann start a season for four, and plays up to its first says. Returns the players in the order
 // of play. All but the last hold river cards.
 fn reach_says() -> List<Text> {
@@ -498,5 +519,22 @@ test "says that race a disconnect are each counted once, and the river moves onc
     news = receive(swimmer)
     expect news.count("has had a say.") == 3 and news.count("by itself") == 1
     expect news.contains("The river falls to 5 (3 by itself, ")
+  })
+}
+
+test "leaving or quitting during a season takes effect at once" with scenarios {
+  line = each("leave\n", "quit\n")
+  with_server(() => {
+    creek = start_timed_season()
+    TimedSeason { ann, bob, .. } = creek
+    creek.wait_until(10s)
+    _ = send(ann, line)
+    close(ann)
+    news = receive(bob)
+    expect news.starts_with("{ann} leaves.\n{ann} takes swim ") and news.contains("Cards:  [2] ")
+    expect news.ends_with("> Draft a card: take NUMBER\n")
+
+    _ = send(bob, line)
+    expect send("cy", "join creek cy\n").contains("Seated: cy.")
   })
 }

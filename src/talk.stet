@@ -51,13 +51,14 @@ pub fn handle_connection(edit connection: listener.Connection) {
       continue
     }
 
-    if parsed is :quit { return connection.send("Goodbye.\n") }
     run(visit.id, parsed) catch e {
       refuse(visit.id, match e {
         Refusal(reason) => reason.advice
         Illegal(reason) => reason.advice
       })
     }
+
+    if parsed is :quit { return connection.send("Goodbye.\n") }
   }
 }
 
@@ -78,7 +79,7 @@ fn run(id: ClientId, parsed: Command) {
     :rejoin(room_name, code) => state.rejoin(edit tx, id, room_name, code)
     :seated(request) => state.ask_room(edit tx, id, request)
     :leave => state.leave(edit tx, id)
-    :quit => {}
+    :quit => state.quit(edit tx, id)
   })
 }
 
