@@ -45,7 +45,13 @@ pub fn Lobby.connect(edit self) -> ClientId {
 
 pub fn Lobby.disconnect(edit self, edit tx: Tx, id: ClientId) {
   client = @clients.get(id) else return  // A cleanup runs again if it's interrupted.
-  if client.room is some(name) { @unseat(edit tx, id, name) }
+  if client.room is some(name) {
+    var mail = List<Message>()
+    @rooms.at_to_edit(name).disconnect(id, Clock.monotonic(), edit mail)
+    @keep_or_end_room(name)
+    @deliver(edit tx, mail)
+  }
+
   @clients.remove(id)
 }
 
@@ -113,7 +119,10 @@ pub fn Lobby.ask_room(edit self, edit tx: Tx, id: ClientId, request: Request) {
 fn Lobby.enforce_clock(edit self, edit tx: Tx, name: Str) {
   var mail = List<Message>()
   edit room = @rooms.get_to_edit(name) else return  // Its players may have just left.
-  room.enforce_clock(Clock.monotonic(), edit mail)
+  now = Clock.monotonic()
+  room.end_waits(now, edit mail)
+  if not room.is_deserted() { room.enforce_clock(now, edit mail) }
+  @keep_or_end_room(name)
   @deliver(edit tx, mail)
 }
 
@@ -122,9 +131,13 @@ fn Lobby.room_of(self, id: ClientId) -> Name { @clients.at(id).room else fail Re
 fn Lobby.unseat(edit self, edit tx: Tx, id: ClientId, name: Name) {
   var mail = List<Message>()
   @rooms.at_to_edit(name).leave(id, Clock.monotonic(), edit mail)
-  if @rooms.at(name).is_deserted() { @rooms.remove(name) }
+  @keep_or_end_room(name)
   @clients.at_to_edit(id).room = none
   @deliver(edit tx, mail)
+}
+
+fn Lobby.keep_or_end_room(edit self, name: Str) {
+  if @rooms.at(name).is_deserted() { @rooms.remove(name) }
 }
 
 pub fn Lobby.is_playing(self, id: ClientId) -> Bool {
@@ -149,17 +162,21 @@ fn Lobby.deliver(edit self, edit tx: Tx, mail: [Message]) {
   for message in mail { @tell(edit tx, message.to, message.text) }
 }
 
-// Ends overdue turns until it's canceled. A panic in one room doesn't reach the others.
+// Ends overdue turns and waits until it's canceled. A panic in one room doesn't reach the others.
 pub fn run_clock() {
   while tasks.sleep(1s) is :woke {
     now = Clock.monotonic()
-    overdue =
-      shared_state.read(Shared, state => state.rooms.keys_where((_, room) => room.is_overdue(now)))
+    overdue = shared_state.read(
+      Shared,
+      state => state.rooms.keys_where(
+        (_, room) => room.is_overdue(now) or room.is_any_wait_over(now)
+      ),
+    )
     for name in overdue {
       tasks.isolated(
         () => shared_state.change(Shared, (state, tx) => state.enforce_clock(edit tx, name))
       ) catch why {
-        Log.line("couldn't end a turn in room {name}: {why}")
+        Log.line("couldn't end a turn or a wait in room {name}: {why}")
       }
     }
   }

@@ -13,7 +13,13 @@ import ./secrecy
 import ./talk
 
 // These are the only ways to make a move, and each one's claims say whom it may move for.
-claim never uses Game.play except [Room.start, Room.play, Room.leave, Room.enforce_clock]
+claim never uses Game.play except [
+  Room.start,
+  Room.play,
+  Room.leave,
+  Room.end_waits,
+  Room.enforce_clock,
+]
 
 // Serves The Flooded Forest, a board game for two to four river dolphins.
 data Options is cli.Cli {

@@ -216,17 +216,20 @@ test "nobody is told a say as players leave, rejoin and run out of time" with sc
     before = send(swimmer, "look\n").cut_text("Waiting for").0
 
     expect send(sayer, "river {amount}\n") == "{sayer} has had a say.\n"
-    close(sayer)
-    close(leaver)
+    _ = send(sayer, "quit\n")
+    _ = send(leaver, "quit\n")
+    wait(10s)
+    close(idler)
     expect send("new", "{codes[sayer]}\n")
       .ends_with("{sayer} is back.\n{before}Waiting for {idler}.\n")
-    wait(2m)
+    wait(110s)
     (secret, revealed) = receive(swimmer).cut_text("The river ")
     expect secret == """
       {sayer} has had a say.
       {sayer} leaves.
       {leaver} leaves.
       {leaver} has had a say.
+      {idler} is cut off, and has two minutes to come back.
       {sayer} is back.
       {idler} is out of time.
       {idler} has had a say.
@@ -255,17 +258,22 @@ test "four players finish a season, whose totals add up, and can start another" 
   })
 }
 
-test "a season goes on without a player who disconnects, and ends when all have" with scenarios {
+test "a season goes on without a player who stays cut off, and ends when all do" with scenarios {
   with_server(() => {
     (first, second) = start_season()
+    _ = send(first, "take 1\n")
     close(first)
-    expect receive(second).starts_with("{first} leaves.\n{first} takes swim ")
+    wait(10s)
+    expect send(second, "take 2\n").ends_with("Waiting for {first}.\n")
+    wait(112s)
+    expect receive(second).starts_with("{first} leaves.\n{first} stays at ")
     expect play_out([second]).ends_with("Seated: {second}. Wait for a friend.\n")
 
     seat("creek", [first])
     expect send(first, "start\n").contains("== Round 1 of 7")
     close(first)
     close(second)
+    wait(121s)
     expect send("cy", "join creek cy\n").contains("Seated: cy.")
   })
 }
@@ -503,7 +511,7 @@ test "each room has a clock of its own, and rejoining doesn't wind it" with scen
   })
 }
 
-test "says that race a disconnect are each counted once, and the river moves once" with scenarios {
+test "says that race a quit are each counted once, and the river moves once" with scenarios {
   with_server(() => {
     seat("creek", ["ann", "bob", "cy", "di"])
     [eager, other, leaver, swimmer] = reach_says() else panic("four are playing")
@@ -512,7 +520,7 @@ test "says that race a disconnect are each counted once, and the river moves onc
       () => tasks.all(
         () => send(eager, "river +1\nriver -1\n"),
         () => send(other, "river +1\n"),
-        () => close(leaver),
+        () => send(leaver, "quit\n"),
       ),
     )
 
@@ -536,5 +544,173 @@ test "leaving or quitting during a season takes effect at once" with scenarios {
 
     _ = send(bob, line)
     expect send("cy", "join creek cy\n").contains("Seated: cy.")
+  })
+}
+
+fn cut_off_news(player: Str) -> Text { "{player} is cut off, and has two minutes to come back.\n" }
+
+test "a player who is cut off and comes back has lost no move" with scenarios {
+  is_line_too_long = each(false, true)
+  with_server(() => {
+    creek = start_timed_season()
+    TimedSeason { ann, bob, .. } = creek
+    creek.wait_until(10s)
+    if is_line_too_long { expect write_bytes(ann, "x".repeat(300), 1s).is_closed() }
+    close(ann)
+    creek.wait_until(39s)
+    expect receive(bob) == cut_off_news(ann)
+
+    creek.wait_until(40s)
+    reply = creek.rejoin(ann)
+    expect reply.contains("{ann} is back.\n") and receive(bob) == "{ann} is back.\n"
+    expect [1, 2, 3].all(number => reply.contains("[{number}]"))
+    expect send(ann, "take 3\n").starts_with("{ann} takes river ")
+  })
+}
+
+test "a player who is dropped for not reading is cut off too" with scenarios {
+  with_server(() => {
+    creek = start_timed_season()
+    TimedSeason { ann, bob, .. } = creek
+    _ = write_bytes_until(ann, "rules\n".repeat(200), 0s, _ => true)
+    creek.wait_until(100s)
+    expect receive(bob) == cut_off_news(ann)
+    close(ann)
+    expect creek.rejoin(ann).ends_with("> Draft a card: take NUMBER\n")
+  })
+}
+
+test "a cut-off player's turn can run out, and after two minutes they leave" with scenarios {
+  with_server(() => {
+    creek = start_timed_season()
+    TimedSeason { ann, bob, .. } = creek
+    creek.wait_until(30s)
+    close(ann)
+    creek.wait_until(119s)
+    expect receive(bob) == cut_off_news(ann)
+    creek.wait_until(121s)
+    news = receive(bob)
+    expect news.starts_with("{ann} is out of time.\n{ann} takes ") and news.contains("Cards:  [2] ")
+
+    creek.wait_until(130s)
+    expect send(bob, "take 2\n").ends_with("Waiting for {ann}.\n")
+    creek.wait_until(148.9s)
+    expect receive(bob) == ""
+    creek.wait_until(151s)
+    later = receive(bob)
+    expect later.starts_with("{ann} leaves.\n{ann} stays at f5.\n")
+    expect later.ends_with("swim SQUARE, or stay\n")
+
+    creek.wait_until(3m)
+    expect creek.rejoin(ann).contains("{ann} is back.\n")
+  })
+}
+
+test "being cut off again starts a new two minutes, but not a new turn" with scenarios {
+  with_server(() => {
+    creek = start_timed_season()
+    TimedSeason { ann, bob, .. } = creek
+    creek.wait_until(10s)
+    close(ann)
+    creek.wait_until(1m)
+    _ = creek.rejoin(ann)
+    creek.wait_until(110s)
+    close(ann)
+    creek.wait_until(121s)
+    expect receive(bob)
+      .starts_with("{cut_off_news(ann)}{ann} is back.\n{cut_off_news(ann)}{ann} is out of time.\n")
+
+    creek.wait_until(228.9s)
+    expect receive(bob) == ""
+    creek.wait_until(231s)
+    expect receive(bob) == "{ann} leaves.\n"
+  })
+}
+
+test "a season is kept as it was while all of its players are cut off" with scenarios {
+  with_server(() => {
+    creek = start_timed_season()
+    players = [creek.ann, creek.bob]
+    creek.wait_until(5s)
+    boards = players.map(player => send(player, "look\n"))
+    creek.wait_until(10s)
+    for player in players { close(player) }
+    creek.wait_until(1m)
+    expect send("cy", "join creek cy\n")
+      .ends_with("! A season is already under way in that room.\n")
+
+    creek.wait_until(90s)
+    for player in players { _ = creek.rejoin(player) }
+    for player in players { _ = receive(player) }
+    expect players.map(player => send(player, "look\n")) == boards
+  })
+}
+
+test "a room that nobody comes back to ends" with scenarios {
+  with_server(() => {
+    creek = start_timed_season()
+    players = [creek.ann, creek.bob]
+    creek.wait_until(10s)
+    for player in players { close(player) }
+    creek.wait_until(135s)
+    for player in players {
+      expect creek.rejoin(player).ends_with("! No seat in that room has that code.\n")
+    }
+
+    expect send("cy", "join creek cy\n").ends_with("cy joins. Seated: cy. Wait for a friend.\n")
+  })
+}
+
+test "a room waits for a cut-off player after the others have left" with scenarios {
+  with_server(() => {
+    creek = start_timed_season()
+    TimedSeason { ann, bob, .. } = creek
+    creek.wait_until(10s)
+    close(ann)
+    creek.wait_until(20s)
+    _ = send(bob, "leave\n")
+    creek.wait_until(1m)
+    _ = creek.rejoin(ann)
+    news = send(ann, "take 2\n")
+    expect news.starts_with("{ann} takes river ") and news.contains("{bob} takes swim ")
+    expect news.ends_with("swim SQUARE, or stay\n")
+  })
+}
+
+test "says that race a disconnect are each counted once, and the river waits" with scenarios {
+  with_server(() => {
+    seat("creek", ["ann", "bob", "cy", "di"])
+    [eager, other, dropped, swimmer] = reach_says() else panic("four are playing")
+    _ = simulate(
+      only: [],
+      () => tasks.all(
+        () => send(eager, "river +1\nriver -1\n"),
+        () => send(other, "river +1\n"),
+        () => close(dropped),
+      ),
+    )
+
+    secret = receive(swimmer)
+    expect secret.count("has had a say.") == 2 and not secret.contains("by itself")
+    wait(2m)
+    news = receive(swimmer)
+    expect news.count("has had a say.") == 1 and news.count("by itself") == 1
+    expect news.contains("The river falls to 5 (3 by itself, ")
+  })
+}
+
+test "a rejoin that races the end of the old connection keeps the seat" with scenarios {
+  with_server(() => {
+    creek = start_timed_season()
+    TimedSeason { ann, bob, .. } = creek
+    _ = simulate(
+      only: [],
+      () => tasks.all(() => send("new", "{creek.rejoin_lines[ann]}\n"), () => close(ann)),
+    )
+
+    creek.wait_until(3m)
+    news = receive(bob)
+    expect news.contains("{ann} is back.\n{ann} is out of time.\n") and not news.contains("leaves")
+    expect send("new", "look\n").ends_with("Waiting for {bob}.\n")
   })
 }

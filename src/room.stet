@@ -12,6 +12,7 @@ import ./story
 import ./water { Level }
 
 const turn_time = 2m
+const time_to_come_back = 2m
 
 // Everyone in a room hears of each arrival, so an endless stream of them would overflow an outbox.
 // A room counts its joins, but each seat counts its own rejoins, so nobody can use up another's.
@@ -36,13 +37,17 @@ pub table Refusal  | advice: Str {
 }
 
 // The dolphin of a player who has left stays until the season is over.
-type Presence = connected(ClientId) | left
+type Presence = connected(ClientId) | cut_off(until: MonotonicTime) | left
 
 // Whoever knows the secret `code` can take the seat.
 data Player { name: Name, presence: Presence, code: Text, rejoins: Window = Window() }
 
 fn Player.client(self) -> ClientId? {
   if @presence is :connected(client) { client } else { none }
+}
+
+fn Player.is_wait_over(self, now: MonotonicTime) -> Bool {
+  @presence is :cut_off(until) and now >= until
 }
 
 // Tells one turn from the next. All of a round's says are one turn, which is no single seat's.
@@ -117,6 +122,8 @@ pub fn Room.is_deserted(self) -> Bool {
   @players.all(player => player.presence is :left)
 }
 
+pub fn Room.is_attended(self) -> Bool { @players.any(player => player.presence is :connected(_)) }
+
 pub fn Room.is_under_way(self) -> Bool { @game is not none }
 
 pub fn Room.has_free_seat(self) -> Bool { @game is none and @players.size < max_players }
@@ -184,13 +191,34 @@ pub fn Room.leave(edit self, client: ClientId, now: MonotonicTime, edit mail: Li
   claim keeps_seats(old @players, self, leaver: client)
 
   seat = @seat_of(client)
-  @players[seat].presence = :left
-  @announce("{@players[seat].name} leaves.\n", edit mail)
+  @mark_as_left(seat, edit mail)
   if @game is none {
     _ = @players.remove(seat)
   } else if not @is_deserted() {
     @carry_on(now, edit mail)
   }
+}
+
+// The client's connection has ended. During a season, the room waits for them to come back.
+pub fn Room.disconnect(edit self, client: ClientId, now: MonotonicTime, edit mail: List<Message>) {
+  if @game is none { return @leave(client, now, edit mail) }
+  seat = @seat_of(client)
+  @players[seat].presence = :cut_off(now + time_to_come_back)
+  @announce("{@players[seat].name} is cut off, and has two minutes to come back.\n", edit mail)
+}
+
+pub fn Room.is_any_wait_over(self, now: MonotonicTime) -> Bool {
+  @players.any(player => player.is_wait_over(now))
+}
+
+// Gives up on the players who were cut off, and haven't come back in time.
+pub fn Room.end_waits(edit self, now: MonotonicTime, edit mail: List<Message>) {
+  if not @is_any_wait_over(now) { return }
+  for seat in 0..@players.size {
+    if @players[seat].is_wait_over(now) { @mark_as_left(seat, edit mail) }
+  }
+
+  if not @is_deserted() { @carry_on(now, edit mail) }
 }
 
 pub fn Room.start(
@@ -299,6 +327,11 @@ pub fn Room.preview(self, level: Level) -> Text {
 }
 
 fn Room.running(self) -> edit Game { @game else panic("a season is under way") }
+
+fn Room.mark_as_left(edit self, seat: Seat, edit mail: List<Message>) {
+  @players[seat].presence = :left
+  @announce("{@players[seat].name} leaves.\n", edit mail)
+}
 
 fn Room.make_move(edit self, seat: Seat, move: Move, edit mail: List<Message>) {
   for event in @running().play(seat, move) {

@@ -21,7 +21,7 @@ pub const options: listener.Options = listener.Options {
   limits: tasks.Limits { cpu: :per_slice(10s), memory: 4 << 20 },
 }
 
-// However the connection ends, even in a panic, its Visit is dropped, and that frees its seat.
+// However the connection ends, even in a panic, its Visit is dropped, and that tells its room.
 unique type Visit { id: ClientId } cleanup disconnect(id)
 
 fn disconnect(id: ClientId) {
@@ -62,7 +62,7 @@ pub fn handle_connection(edit connection: listener.Connection) {
   }
 }
 
-// In a season only the room's clock may hurry a player, since a closed connection loses its turns.
+// In a season only the room's clock may hurry a player, since a closed connection can cost a turn.
 // That clock also sees that the season ends. Its start and its end are news, so this runs at both.
 fn set_timeouts(edit connection: listener.Connection, id: ClientId) {
   is_playing = shared_state.read(Shared, state => state.is_playing(id))
