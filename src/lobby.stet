@@ -13,6 +13,9 @@ pub const max_outbox_size = 64 << 10
 // This keeps the list of rooms well within an outbox.
 const max_rooms_listed = 100
 
+// The listener's limit on clients limits the rooms where someone is connected, and this the rest.
+const max_unattended_rooms = 1000
+
 // Derive this from a client's id to wait for that client's output.
 pub const output_added = tasks.Notify.new()
 
@@ -23,16 +26,17 @@ pub data Outbox { text: Text = "", is_last: Bool = false }
 
 data Client { outbox: Outbox = Outbox {}, room: Name? = none }
 
-// A room lasts only while someone is in it, so the listener's limit on clients limits rooms too.
 pub type Lobby {
   clients: Table<ClientId, Client> = Table(),
   rooms: Table<Text, Room> = Table(),
+  unattended: Table<Text, ()> = Table(),  // the rooms with nobody connected
   last_id: ClientId = 0,
 }
 
 fn Lobby.visit_tables(edit self, edit visitor: Visitor) {
   @clients.visit(edit visitor)
   @rooms.visit(edit visitor)
+  @unattended.visit(edit visitor)
 }
 
 pub fn new() -> SharedState<Lobby> { shared_state.new(Lobby {}, Lobby.visit_tables) }
@@ -86,6 +90,7 @@ pub fn Lobby.rejoin(edit self, edit tx: Tx, id: ClientId, room_name: Name, code:
     @tell(edit tx, displaced, "Another connection has taken your seat, using your code.\n")
   }
 
+  @unattended.remove(room_name)
   @clients.at_to_edit(id).room = room_name
   @deliver(edit tx, mail)
 }
@@ -136,8 +141,17 @@ fn Lobby.unseat(edit self, edit tx: Tx, id: ClientId, name: Name) {
   @deliver(edit tx, mail)
 }
 
+// Call this whenever a room may have lost a player.
 fn Lobby.keep_or_end_room(edit self, name: Str) {
-  if @rooms.at(name).is_deserted() { @rooms.remove(name) }
+  room = @rooms.at(name)
+  if room.is_attended() { return }
+  is_one_too_many = not @unattended.has(name) and @unattended.size() >= max_unattended_rooms
+  if room.is_deserted() or is_one_too_many {
+    @rooms.remove(name)
+    @unattended.remove(name)
+  } else {
+    @unattended.put(name, ())
+  }
 }
 
 pub fn Lobby.is_playing(self, id: ClientId) -> Bool {

@@ -17,3 +17,59 @@ test "a full outbox gets a last line, and nothing after it" {
   expect state.take_outbox(id)
     == Outbox { text: "{filler}You fell too far behind. Goodbye.\n", is_last: true }
 }
+
+data Seated { id: ClientId, code: Text }
+
+fn Lobby.start_season(edit self, edit tx: Tx, room_name: Name) -> List<Seated> {
+  var players = List<Seated>()
+  for name in ["ann", "bob"] {
+    id = @connect()
+    @join(edit tx, id, room_name, name)
+    reply = @take_outbox(id).text
+    code = reply.lines()[0].words().last() else panic("no code was given")
+    players.push(Seated { id, code })
+  }
+
+  @ask_room(edit tx, players[0].id, :start(7))
+  players
+}
+
+// Starts a season whose players are all cut off, and returns whether its room is kept.
+fn Lobby.keeps_one_more(edit self, edit tx: Tx, room_name: Name) -> Bool {
+  for player in @start_season(edit tx, room_name) { @disconnect(edit tx, player.id) }
+  @rooms.has(room_name)
+}
+
+test "1,000 rooms are kept with nobody connected, and a rejoin or a room's end makes space" {
+  set_time_limit(120s)
+  var state = Lobby {}, tx = Tx.for_test()
+  seasons = List.filled_by(1001, i => state.start_season(edit tx, "r{i}"))
+  for players in seasons {
+    for player in players { state.disconnect(edit tx, player.id) }
+  }
+
+  expect state.rooms.size() == 1000
+  for player in seasons[1000] {
+    expect state.rejoin(edit tx, state.connect(), "r1000", player.code) fails Refusal.no_such_seat
+  }
+
+  // A room is also one too many if its last connected player types leave.
+  [dropped, leaver] = state.start_season(edit tx, "creek") else panic("two are playing")
+  state.disconnect(edit tx, dropped.id)
+  expect state.rooms.has("creek")
+  state.leave(edit tx, leaver.id)
+  expect not state.rooms.has("creek")
+
+  _ = tasks.sleep(1m)
+  for player in seasons[0] { state.rejoin(edit tx, state.connect(), "r0", player.code) }
+  expect state.keeps_one_more(edit tx, "lake") and not state.keeps_one_more(edit tx, "bay")
+
+  // A room that's already counted isn't one more.
+  state.enforce_clock(edit tx, "lake")
+  expect state.rooms.has("lake")
+
+  _ = tasks.sleep(1m)
+  for name in state.rooms.keys() { state.enforce_clock(edit tx, name) }
+  expect state.rooms.keys().sorted() == ["lake", "r0"] and state.unattended.keys() == ["lake"]
+  expect state.keeps_one_more(edit tx, "bay")
+}

@@ -1,4 +1,5 @@
-// Tries the built server on real sockets, with a whole season in many full rooms at once.
+// Tries the built server on real sockets, with a whole season in many full rooms at once, and then
+// with one room more than it keeps for players who are cut off.
 import exec
 import net
 import settings
@@ -36,6 +37,33 @@ fn play(client: net.Conn, room: Str, name: Str) -> Text {
   }
 }
 
+// Sends a line, and returns what has arrived by the time that `expected` has.
+fn ask(client: net.Conn, line: Str, expected: Str) -> Text {
+  client.add("{line}\n".bytes)
+  var reply = ""
+  while not reply.contains(expected) {
+    reply.add((client.next() else panic("{line} got only: {reply}")).utf8_lossy())
+  }
+
+  reply
+}
+
+// Starts a season in a full room, and has every player cut off. Returns the lines for rejoining.
+fn abandon_season(port: net.Port, room: Str) -> List<Text> {
+  var clients = List<net.Conn>(), rejoin_lines = List<Text>()
+  for seat in 0..4 {
+    clients.push(net.connect("127.0.0.1", port))
+    reply = ask(clients[seat], "join {room} {long_name("p", seat)}", "joins.")
+    rejoin_lines.push((reply.cut_text("type: ").1 else panic("no code was given")).cut('\n').0)
+  }
+
+  _ = ask(clients[0], "start", "== Round 1")
+
+  // Unlike a close, a long line gets an answer, which shows that the server has dealt with it.
+  for client in clients { _ = ask(client, "x".repeat(300), "Goodbye.") }
+  rejoin_lines
+}
+
 fn main() {
   program = Env.get("PROGRAM") else panic("PROGRAM isn't set")
   port = settings.port("PORT") else panic("PORT isn't set")
@@ -52,6 +80,11 @@ fn main() {
   )
   for i, verdict in verdicts {
     if verdict != verdicts[i - i % 4] { panic("players in one room were told different winners") }
+  }
+
+  abandoned = List.filled_by(1001, i => abandon_season(port, long_name("a", i)))
+  for (room, expected) in [(1000, "! No seat"), (999, "is back."), (0, "is back.")] {
+    for line in abandoned[room] { _ = ask(net.connect("127.0.0.1", port), line, expected) }
   }
 
   // On Windows, :term is a kill.
