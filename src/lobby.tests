@@ -73,3 +73,51 @@ test "1,000 rooms are kept with nobody connected, and a rejoin or a room's end m
   expect state.rooms.keys().sorted() == ["lake", "r0"] and state.unattended.keys() == ["lake"]
   expect state.keeps_one_more(edit tx, "bay")
 }
+
+// One of the two players in one of two rooms.
+type Who = Int where 0 <= it < 4
+type Seconds = Int where 0 <= it <= 130
+type Act = disconnect | leave | quit | rejoin | wait(Seconds)
+
+fn run_clock_for(time: Duration) { _ = tasks.within(time + 1ms, run_clock) }
+
+fn Lobby.rooms_without_clients(self) -> List<Text> {
+  @rooms.keys()
+    .filter(name => not @clients.any((_, client) => client.room is some(room) and room == name))
+}
+
+test "whoever comes and goes, rooms with nobody connected are counted, and all end" (
+  acts: List<(Who, Act)>,
+) with Shared = new() {
+  rooms: List<Name> = ["creek", "lake"]
+  var players = List<Seated>()
+  for name in rooms {
+    players += shared_state.change(Shared, (state, tx) => state.start_season(edit tx, name))
+  }
+
+  for (who, act) in acts {
+    if act is :wait(seconds) { run_clock_for(Duration.from_seconds(seconds)) }
+    Seated { id, code } = players[who]
+    shared_state.change(Shared, (state, tx) => match act {
+      :disconnect => state.disconnect(edit tx, id)
+      :leave => state.leave(edit tx, id)
+      :quit => state.quit(edit tx, id)
+      :rejoin => state.rejoin(edit tx, id, rooms[who / 2], code)
+      :wait(_) => {}
+    }) catch _ {}  // A refusal changes nothing.
+
+    if act is :disconnect {
+      players[who].id = shared_state.change(Shared, (state, _) => state.connect())
+    }
+
+    expect shared_state.read(Shared, state => state.unattended.keys().sorted())
+      == shared_state.read(Shared, state => state.rooms_without_clients().sorted())
+  }
+
+  for player in players {
+    shared_state.change(Shared, (state, tx) => state.disconnect(edit tx, player.id))
+  }
+
+  run_clock_for(2m)
+  expect shared_state.read(Shared, state => state.rooms.is_empty() and state.unattended.is_empty())
+}

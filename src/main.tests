@@ -714,3 +714,63 @@ test "a rejoin that races the end of the old connection keeps the seat" with sce
     expect send("new", "look\n").ends_with("Waiting for {bob}.\n")
   })
 }
+
+// Plays until only the season's last say is left. Returns who has that say, and then the other.
+fn reach_last_say() -> (Text, Text) {
+  var says = 0
+  for _ in 0..100 {
+    for (player, other) in [("ann", "bob"), ("bob", "ann")] {
+      move = answer(send(player, "look\n").cut_last('=').1 else "") else continue
+      if move.starts_with("river") { says += 1 }
+      if says == 7 { return (player, other) }
+      _ = send(player, move)
+    }
+  }
+
+  panic("the season didn't reach its last say")
+}
+
+test "a season's end gives up a cut-off player's seat, and a room with nobody connected"
+    with scenarios {
+  is_other_cut_off = each(false, true)
+  with_server(() => {
+    creek = start_timed_season()
+    (sayer, other) = reach_last_say()
+    wait(1m)
+    close(sayer)
+    if is_other_cut_off { close(other) }
+    wait(62s)
+    expect creek.rejoin(sayer).ends_with("! No seat in that room has that code.\n")
+    if is_other_cut_off {
+      expect send(sayer, "rooms\n").starts_with("No room has a free seat.")
+      expect send("cy", "join creek cy\n").contains("Seated: cy.")
+    } else {
+      expect receive(other).ends_with("Seated: {other}. Wait for a friend.\n")
+      wait(2m)
+      expect receive(other) == ""
+    }
+  })
+}
+
+test "a player who keeps being cut off and coming back can't stop the season" with scenarios {
+  with_server(() => {
+    creek = start_timed_season()
+    var log = "", news = send("ann", "look\n"), drops = 0
+    for _ in 0..100 {
+      if log.contains("The season is over") { break }
+      reply = answer(news)
+      if reply is none {
+        close("bob")
+        wait(61s)
+        _ = creek.rejoin("bob")
+        drops += 1
+      }
+
+      news = send("ann", reply else "")
+      log.add(news)
+    }
+
+    expect log.contains("The season is over") and drops == 2 * log.count("bob is out of time.")
+    expect not log.contains("ann is out of time.") and not log.contains("bob leaves.")
+  })
+}

@@ -53,8 +53,9 @@ test "a room takes 20 joins in any minute, and each seat 20 rejoins of its own" 
 test "a player who is cut off every three seconds always gets their seat back" {
   var now = Clock.monotonic()
   var room = started_room(now), mail = List<Message>()
+  types_leave = each(false, true)
   for _ in 0..100 {
-    room.leave(0, now, edit mail)
+    if types_leave { room.leave(0, now, edit mail) } else { room.disconnect(0, now, edit mail) }
     now += 3s
     expect room.rejoin(0, "code0", now, edit mail) is none
   }
@@ -67,6 +68,7 @@ type Meanwhile =
   | look(SomeSeat)
   | preview(Level)
   | leave(SomeSeat)
+  | disconnect(SomeSeat)
   | rejoin(SomeSeat)
   | wait(is_too_long: Bool)
 
@@ -109,8 +111,12 @@ fn Room.take_step(edit self, step: Meanwhile, is_here: Bool, now: MonotonicTime)
         mail.push(Message { to, text: @look(to) })
       :preview(level) => mail.push(Message { to: 0, text: @preview(level) })
       :leave(seat) if clients.get(seat) is some(some(id)) => @leave(id, now, edit mail)
+      :disconnect(seat) if clients.get(seat) is some(some(id)) => @disconnect(id, now, edit mail)
       :rejoin(seat) => _ = @rejoin(seat + max_players, "code{seat}", now, edit mail)
-      :wait(_) => @enforce_clock(now, edit mail)
+      :wait(_) => {
+        @end_waits(now, edit mail)
+        @enforce_clock(now, edit mail)
+      }
       else => {}  // Nobody is in that seat.
     }
   } catch refusal {
@@ -175,7 +181,7 @@ test "a say stays secret through any two of leaving, rejoining, looking and runn
   expect room.movers().size == 3
   var choices: List<Meanwhile> = [:wait(false), :wait(true)]
   for seat in 0..4 {
-    choices += [:leave(seat), :rejoin(seat), :look(seat), :say(seat, 1, 0)]
+    choices += [:leave(seat), :disconnect(seat), :rejoin(seat), :look(seat), :say(seat, 1, 0)]
   }
 
   for first in choices {
@@ -188,22 +194,31 @@ type Client = Int where 0 <= it < 5
 type Step =
   | join(Client)
   | leave(Client)
+  | disconnect(Client)
   | rejoin(Client, owner: Client)
   | move(Client)
   | start
-  | wait
+  | wait(is_whole_turn: Bool)
 
-test "whoever comes and goes, the turn is with someone who is there" (steps: List<Step>) {
+test "whoever comes and goes, the turn is with someone who is there or may come back" (
+  steps: List<Step>,
+) {
   var now = Clock.monotonic()
-  var room = started_room(now)
+  var room = started_room(now), cut_off_at = Map<Text, MonotonicTime>()
   for step in steps {
     var mail = List<Message>()
     seated = room.players.filter_map(player => player.client())
     {
       match step {
         :join(id) if not seated.has(id) => room.join(id, "p{id}", "code{id}", now, edit mail)
-        :rejoin(id, owner) if not seated.has(id) =>
+        :rejoin(id, owner) if not seated.has(id) => {
           _ = room.rejoin(id, "code{owner}", now, edit mail)
+          _ = cut_off_at.swap_remove("p{owner}")
+        }
+        :disconnect(id) if seated.has(id) => {
+          cut_off_at[room.names()[room.seat_of(id)]] = now
+          room.disconnect(id, now, edit mail)
+        }
         :leave(id) if seated.has(id) => room.leave(id, now, edit mail)
         :move(id) if seated.has(id) =>
           room.play(id, room.game?.default_move() else :stay, now, edit mail)
@@ -215,15 +230,27 @@ test "whoever comes and goes, the turn is with someone who is there" (steps: Lis
     }
 
     if room.is_deserted() { return }
-    if step is :wait {
-      now += turn_time
+    if step is :wait(is_whole_turn) {
+      now += if is_whole_turn { turn_time } else { 1m }
+      room.end_waits(now, edit mail)
+      if room.is_deserted() { return }
       room.enforce_clock(now, edit mail)
     }
 
     expect mail.all(message => room.players.any(player => player.client() == message.to))
-    if room.game is none { continue }
+    if room.game is none {
+      expect room.players.all(player => player.client() is not none)
+      cut_off_at = Map()
+      continue
+    }
+
+    cut_off_at.retain((_, time) => now - time < 2m)
+    expect room.players.all(
+      player => (player.presence is :cut_off(_)) == cut_off_at.has(player.name)
+    )
     expect room.movers().size > 0
-    expect room.movers().all(seat => room.players[seat].client() is not none)
+    expect room.movers()
+      .all(seat => room.players[seat].client() is not none or cut_off_at.has(room.names()[seat]))
     expect room.is_overdue(now + turn_time) and not room.is_overdue(now)
   }
 }

@@ -3,7 +3,7 @@ import ./command { Request }
 // A few clients, so that their commands overlap.
 type Other = Int where 0 <= it < 3
 
-type Act = join | rejoin(owner: Other) | leave | ask(Request) | reconnect
+type Act = join | rejoin(owner: Other) | leave | ask(Request) | quit | reconnect
 
 fn connect() -> ClientId { shared_state.change(Shared, (state, _) => state.connect()) }
 
@@ -27,6 +27,7 @@ test "whatever others type, and however fast, they can't come near filling a pla
           :rejoin(owner) => run(id, :rejoin("creek", codes[owner]))
           :leave => run(id, :leave)
           :ask(request) => run(id, :seated(request))
+          :quit => run(id, :quit)
           :reconnect => disconnect(replace(edit others[who], connect()))
         }
       } catch _ {}  // A refusal goes to the sender alone.
