@@ -74,14 +74,26 @@ spec fn is_seat_of(players: [Player], seat: Int, client: ClientId) -> Bool {
   players.get(seat) is some(player) and player.presence == :connected(client)
 }
 
-// Whether all who were there `before` still are, apart from any `leaver`. During a season each has
-// the same seat, and so the same dolphin.
+spec fn is_connected(players: [Player], seat: Int) -> Bool {
+  players.get(seat) is some(player) and player.presence is :connected(_)
+}
+
+// Whether a seat's player has left, or has been cut off for too long by `now`.
+spec fn is_gone(players: [Player], seat: Int, now: MonotonicTime) -> Bool {
+  player = players.get(seat) else return false
+  player.presence is :left or (player.presence is :cut_off(until) and until <= now)
+}
+
+// During a season, a player keeps the same seat, and so the same dolphin, and any wait for them is
+// unchanged. After it, only one who is connected has to keep a seat.
+spec fn keeps_seat(player: Player, seat: Int, after: Room) -> Bool {
+  after.players.get(seat) == player
+    or (after.game is none and (player.presence is not :connected(_) or after.players.has(player)))
+}
+
 spec fn keeps_seats(before: [Player], after: Room, leaver: ClientId?) -> Bool {
   every seat, player in before {
-    player.presence is :left
-      or (player.presence is :connected(client) and client == leaver)
-      or after.players.get(seat) == player
-      or (after.game is none and after.players.has(player))
+    keeps_seat(player, seat, after) or (player.presence is :connected(client) and client == leaver)
   }
 }
 
@@ -102,10 +114,12 @@ spec fn is_no_earlier(before: Room, after: Room) -> Bool {
   later.waiting.all(seat => earlier.waiting.has(seat))
 }
 
-// Whether the season is over, or else waits only for players who are there. Their two minutes began
-// `now`, unless it's the same turn as `before`.
+// Whether the season is over and only connected players have seats, or else it waits for nobody who
+// has left. The turn's two minutes began `now`, unless it's the same turn as `before`.
 spec fn is_carried_on(before: Room, after: Room, now: MonotonicTime) -> Bool {
   game = after.game else return after.deadline is none
+    and after.players.all(player => player.presence is :connected(_))
+
   game.phase is not :over
     and (every seat in 0..game.dolphins.size {
       not (game.is_turn_of(seat) and has_left(after.players, seat))
@@ -122,7 +136,11 @@ pub fn Room.is_deserted(self) -> Bool {
   @players.all(player => player.presence is :left)
 }
 
-pub fn Room.is_attended(self) -> Bool { @players.any(player => player.presence is :connected(_)) }
+pub fn Room.is_attended(self) -> Bool {
+  claim result == any seat in 0..@players.size { is_connected(@players, seat) }
+
+  @players.any(player => player.presence is :connected(_))
+}
 
 pub fn Room.is_under_way(self) -> Bool { @game is not none }
 
@@ -201,6 +219,19 @@ pub fn Room.leave(edit self, client: ClientId, now: MonotonicTime, edit mail: Li
 
 // The client's connection has ended. During a season, the room waits for them to come back.
 pub fn Room.disconnect(edit self, client: ClientId, now: MonotonicTime, edit mail: List<Message>) {
+  // Being cut off makes no move, and doesn't wind the clock.
+  claim identical(self, Room { ..old self, players: @players })
+  claim keeps_seats(old @players, self, leaver: client)
+
+  // The client's seat is held for two minutes from now, with the same code.
+  claim if @game is not none {
+    any seat, before in old @players {
+      before.presence == :connected(client)
+        and @players
+          == (old @players).with_item_at(seat, Player { ..before, presence: :cut_off(now + 2m) })
+    }
+  }
+
   if @game is none { return @leave(client, now, edit mail) }
   seat = @seat_of(client)
   @players[seat].presence = :cut_off(now + time_to_come_back)
@@ -208,11 +239,39 @@ pub fn Room.disconnect(edit self, client: ClientId, now: MonotonicTime, edit mai
 }
 
 pub fn Room.is_any_wait_over(self, now: MonotonicTime) -> Bool {
+  claim result == any seat in 0..@players.size {
+    is_gone(@players, seat, now) and not has_left(@players, seat)
+  }
+
   @players.any(player => player.is_wait_over(now))
 }
 
 // Gives up on the players who were cut off, and haven't come back in time.
 pub fn Room.end_waits(edit self, now: MonotonicTime, edit mail: List<Message>) {
+  claim before Game.play(position, seat, made) {
+    is_default(position, made) and is_gone(old @players, seat, now)
+  }
+
+  // Exactly those whose time is up leave.
+  claim every seat, before in old @players {
+    if is_gone(old @players, seat, now) {
+      @game is none or has_left(@players, seat)
+    } else {
+      keeps_seat(before, seat, self)
+    }
+  }
+
+  claim if (old self).is_any_wait_over(now) {
+    @is_deserted() or is_carried_on(old self, self, now)
+  } else {
+    identical(self, old self)
+  }
+
+  // A room that nobody has come back to is deserted.
+  claim if (every seat in 0..(old @players).size { is_gone(old @players, seat, now) }) {
+    @is_deserted()
+  }
+
   if not @is_any_wait_over(now) { return }
   for seat in 0..@players.size {
     if @players[seat].is_wait_over(now) { @mark_as_left(seat, edit mail) }
@@ -415,4 +474,25 @@ fn Room.announce(self, text: Str, edit mail: List<Message>) {
   for player in @players {
     if player.client() is some(to) { mail.push(Message { to, text }) }
   }
+}
+
+// A player who is back within two minutes, and before the turn runs out, finds the game and its
+// deadline as they were. Nothing calls this: `stet prove` proves it.
+pub fn loses_nothing(
+  take room: Room,
+  client: ClientId,
+  cut_off_at: MonotonicTime,
+  back_at: MonotonicTime,
+) -> ProofOnly<Bool> {
+  require room.is_under_way() and back_at < cut_off_at + 2m and not room.is_overdue(back_at)
+  require not room.is_any_wait_over(back_at)  // Moves would be made for another who is given up on.
+  claim result
+
+  var after = copy room, mail = List<Message>()
+  after.disconnect(client, cut_off_at, edit mail)
+  after.end_waits(back_at, edit mail)
+  after.enforce_clock(back_at, edit mail)
+  proof_only(
+    identical(after.game, room.game) and after.deadline == room.deadline and not after.is_deserted()
+  )
 }
