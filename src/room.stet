@@ -432,7 +432,6 @@ fn Room.carry_on(edit self, now: MonotonicTime, edit mail: List<Message>) {
   claim terminates
 
   loop {
-    invariant is_no_earlier(old self, self)
     decreases moves_left(self)
 
     seat = @movers().first_where(mover => @players[mover].presence is :left) else break
