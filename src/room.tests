@@ -137,6 +137,7 @@ fn Room.take_step(edit self, step: Meanwhile, is_here: Bool, now: MonotonicTime)
 fn expect_secret_kept(take here: Room, steps: [Meanwhile], start: MonotonicTime) {
   var there = copy here, now = start
   speakers = here.movers()
+  round = here.running().round
   var spoken = Set<Text>()
   first: Meanwhile = :say(speakers[0], -1, 1)
   for step in [first] + steps + [Meanwhile.wait(true)] {
@@ -160,6 +161,16 @@ fn expect_secret_kept(take here: Room, steps: [Meanwhile], start: MonotonicTime)
 
     expect sent_there == sent_here
     if here.is_deserted() { return }
+    if here.is_attended() { continue }
+
+    // Nobody is connected to hear of the says of those who have left or run out of time.
+    for seat in speakers {
+      if here.players[seat].presence is :left or now >= start + 2m { spoken.add("p{seat}") }
+    }
+
+    is_every_say_in = spoken.size == speakers.size
+    expect is_every_say_in == (here.running().round > round)
+    if is_every_say_in { return }
   }
 
   panic("the clock didn't end the says")
@@ -187,6 +198,21 @@ test "a say stays secret through any two of leaving, rejoining, looking and runn
   for first in choices {
     for second in choices { expect_secret_kept(room, [first, second], now) }
   }
+}
+
+test "the last say can come in with nobody connected, and then the river moves unheard" {
+  now = Clock.monotonic()
+  var room = room_at_says(0, 2, 1, now), mail = List<Message>()
+  expect_secret_kept(room, [:disconnect(0), :leave(1), :rejoin(0)], now)
+
+  expect room.movers() == [0, 1]
+  room.play(0, :say(1), now, edit mail)
+  room.disconnect(0, now, edit mail)
+  expect room.movers() == [1]
+
+  mail.clear()
+  room.leave(1, now, edit mail)
+  expect mail.is_empty() and room.running().round == 2 and room.running().level == 4
 }
 
 type Client = Int where 0 <= it < 5
