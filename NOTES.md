@@ -15,6 +15,9 @@ None.
 9. If I'm cut off and back within two minutes, and none of my turns has run out, no move was made for me, unless my room was over the limit on rooms with nobody connected.
 10. Being cut off and coming back, however often, never makes a turn longer or keeps a season from finishing.
 11. A room that nobody comes back to always ends.
+12. The computer goes only by what every player can see. Nobody's secret say, and no card or shoal still to be drawn, makes any difference to its move.
+13. The computer's move is always one that a person in that seat could make, and nobody ever waits for it.
+14. The computer never plays for a person who is connected and hasn't left, or who is within their two minutes.
 
 ## Other rules
 src/rules.txt has the rules as players read them. These are the rest.
@@ -26,19 +29,23 @@ src/rules.txt has the rules as players read them. These are the rest.
 - A pool's fish are eaten in the map's reading order, so its remainder stays on the last squares that hold any.
 - Of two river squares that are equally near, a stranded dolphin is carried to the first from the west.
 - Players with the same largest catch share the win.
-- The dolphin of a player who has left keeps hunting and can win. Its moves are made at once, without waiting for the clock.
-- A say that's in stands if its player leaves. Otherwise an absent player says 0, even though others can know that.
+- The computer plays its own dolphins, and that of anyone who has left a season, until they rejoin. Any of them can win. It moves at once, and makes several seats' says in seat order.
+- Moves already made stand when a player leaves, including a say. Others can work out a say that the computer makes, or that a player who is out of time says 0.
+- At each turn the computer weighs every plan: a card (any on offer, or the one held), a square (its own, or any that the card reaches if it isn't stranded and the swims aren't over), and a say within the card. It supposes that the others stay put, and that any stranded dolphin is where it will be carried.
+- Its lead at a level is its catch, less the largest other catch, less 3 if it would be stranded. A plan's worth is the sum of its leads for each total of the others' says from -M to M, where M is the sum of the river cards that they hold so far.
+- It moves by the plan that's worth most. Ties go to the lowest card number, the fewest steps through water, the first square in reading order, the say nearest 0, and then the lower say.
+- Between seasons anyone seated may add a computer dolphin, which is refused as a join would be, or remove any one. It keeps its seat from season to season, has no code, and never counts as connected.
 - A move that's less than a second late may count.
 - A player is cut off when their connection ends during a season without `leave` or `quit`, even if it's the server that closes it. The others are told. `leave`, `quit` and a connection that ends between seasons take effect at once.
 - For two minutes a room treats a cut-off player as there and silent: it waits for their turns, which can run out. Rejoining ends the wait, and being cut off again starts a new one.
 - When the two minutes pass, the player leaves, up to a second late. If their turn runs out in the same second, either may come first.
 - A rejoin code works until the seat is given up: at once on leaving between seasons, and otherwise when the season ends with its player gone or cut off. It also takes the seat from a connection that's still open.
 - Nobody can join a season that's under way, and anyone seated can start one.
-- A room and its season last while any player is connected or within their two minutes, and the clock runs even with nobody connected. A room with nobody connected ends with its season.
+- A room and its season last while any person is connected or within their two minutes, and the clock runs even with nobody connected. A room with nobody connected ends with its season.
 - The server keeps at most 1,000 rooms with nobody connected. A room that would be one more ends at once.
 - Rooms are public, seasons end when the server stops, and connections aren't encrypted.
-- In any minute a room takes at most 20 joins, and a seat 20 rejoins.
-- Names of rooms and players are 1 to 16 ASCII letters or digits, and capitals are lowered.
+- In any minute a room takes at most 20 joins, counting each `add`, and a seat 20 rejoins.
+- Names of rooms and players are 1 to 16 ASCII letters or digits, and capitals are lowered. `add` and `remove` refuse any other name as `join` does.
 - `rooms` lists the first 100 in alphabetical order, and counts the rest.
 - A connection is closed after a line over 256 bytes, a minute of not reading, or 64 KB of output that's waiting to be sent.
 - It's also closed after 30 minutes of silence, or a minute's pause within a line, but not until its player's season is over.
