@@ -51,6 +51,21 @@ pub fn reach(wet: Area, start: Square, steps: Size) -> Area {
   area
 }
 
+// The fewest steps that lead to each square, for the squares that a swim of at most `steps`
+// reaches.
+pub fn fewest_steps(wet: Area, start: Square, steps: Size) -> [Size?; square_count] {
+  var fewest: [Size?; square_count] = [none; square_count]
+  var area: Area = [false; square_count]
+  for taken in 0..steps + 1 {
+    area = spread(wet, start, area)
+    for end in 0..square_count {
+      if area[end] and fewest[end] is none { fewest[end] = taken }
+    }
+  }
+
+  fewest
+}
+
 // The pool that `start` is in. It's empty if `start` is dry.
 pub fn pool_at(wet: Area, start: Square) -> Area {
   claim every end in 0..square_count { result[end] == is_connected(wet, start, end) }

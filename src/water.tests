@@ -7,6 +7,13 @@ test "a swim goes around dry ground, and counts every step" {
   expect reach(wet, 0, 4) == wet
 }
 
+test "the fewest steps to a square are counted through water, as far as a swim goes" {
+  wet = area(["~.~~", "~~~"])
+  expect fewest_steps(wet, 0, 4)[..4] == [0, none, 4, none]
+  expect fewest_steps(wet, 0, 9)[..4] == [0, none, 4, 5]
+  expect fewest_steps(wet, 1, 9).all(steps => steps is none)
+}
+
 test "a dolphin on dry ground has no swim and no pool, even beside water" {
   expect reach(area([".~"]), 0, 9) == area([])
   expect pool_at(area([".~"]), 0) == area([])
