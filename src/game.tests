@@ -1,3 +1,5 @@
+import ./helpers { square_named }
+
 // The top row is a river (a1, b1), a bank (c1), a hollow (d1, e1) and a shallow (f1). The rest is
 // high ground, apart from l9. Shoals arrive at a1 and l9, so the hollow holds only its 11 fish.
 fn small_game(squares: [Square], offer: List<Card?>) -> Game {
@@ -25,6 +27,31 @@ fn drafted_game(squares: [Square]) -> Game {
   _ = game.play(0, :draft(1))
   _ = game.play(1, :draft(2))
   game
+}
+
+// The start of a round in forest 7, in which seat 0 drafts first. Other modules' tests use this.
+pub fn in_forest_7(
+  offer: [Card] = [:swim(10), :river(1), :river(2)],
+  round: Round = 1,
+  level: Level = 6,
+  squares: [Str] = ["f5", "f5"],
+  stock: [(Str, Size)] = [("j1", 12), ("h3", 9), ("h9", 6), ("b5", 2)],
+) -> Game {
+  var fish: Fish = [0; square_count]
+  for (name, count) in stock { fish[square_named(name)] = count }
+  seats: List<Seat> = List.filled_by(squares.size, seat => seat)
+  Game {
+    floor: forest.grow(7),
+    dolphins: squares.map(name => Dolphin { square: square_named(name) }),
+    fish,
+    fish_arrived: fish.sum(),
+    level,
+    round,
+    offer: offer.map(card => some(card)),
+    order: seats,
+    waiting: seats,
+    luck: random.new(0),
+  }
 }
 
 fn Game.play_defaults(edit self, count: Int) -> List<Event> {
@@ -104,7 +131,7 @@ test "default moves finish a season, after which nobody has a turn" (
 
 // A plain model of the water, written from the spec. It calls none of the game's code, and returns
 // the number of steps to each square that's connected to `start`.
-fn model_steps(heights: [Int], level: Int, start: Int) -> Map<Int, Int> {
+pub fn model_steps(heights: [Int], level: Int, start: Int) -> Map<Int, Int> {
   var steps = Map<Int, Int>(), queue = Deque<(Int, Int, Int)>()
   queue.push_back((start % 12, start / 12, 0))
   while queue.pop_front() is some((x, y, taken)) {

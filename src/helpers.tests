@@ -1,4 +1,4 @@
-import ./grid { square_count }
+import ./grid { Square, square_count }
 import ./water { Area }
 
 // Makes an area from the top left corner of a map, in which ~ marks its squares.
@@ -10,3 +10,5 @@ pub fn area(lines: [Str]) -> Area {
 
   marked
 }
+
+pub fn square_named(name: Str) -> Square { grid.parse(name) else panic("{name} isn't a square") }

@@ -101,7 +101,7 @@ spec fn fish_before(pool: Area, fish: Fish, end: Int) -> Int {
 }
 
 // What the dolphin on `start` catches, which is one of `dolphins`.
-fn haul_at(wet: Area, start: Square, dolphins: [Square], fish: Fish) -> Haul {
+pub fn haul_at(wet: Area, start: Square, dolphins: [Square], fish: Fish) -> Haul {
   require dolphins.has(start)
   claim result.found == pool_fish(wet, start, fish)
   claim result.hunters == pool_hunters(wet, start, dolphins)
