@@ -18,7 +18,13 @@ pub type Command =
   | quit
 
 // What a player can ask of the room that they're in.
-pub type Request = start(seed: Seed?) | look | preview(Level) | play(Move)
+pub type Request =
+  | add(Name)
+  | remove(Name)
+  | start(seed: Seed?)
+  | look
+  | preview(Level)
+  | play(Move)
 
 pub data BadCommand { advice: Text }
 
@@ -28,6 +34,8 @@ pub const help: Text = """
   rules            explain the game
   rooms            list the rooms that have a free seat
   join ROOM NAME   take a seat in a room, which is opened if it's new
+  add NAME         seat a computer dolphin in your room, between seasons
+  remove NAME      take a computer dolphin out of your room, between seasons
   start [SEED]     begin a season, once two to four players are seated
   take NUMBER      draft a card
   swim SQUARE      swim to a square, as in: swim c4
@@ -59,6 +67,8 @@ pub fn parse(line: [u8]) -> Command fails BadCommand {
 
 fn parse_request(words: [Str]) -> Request? {
   match words {
+    ["add", name] => :add(parse_name(name))
+    ["remove", name] => :remove(parse_name(name))
     ["start"] => :start(none)
     ["start", seed] => :start(try Seed.of(try seed.to_int()))
     ["look"] => :look
@@ -75,6 +85,8 @@ fn usage(words: [Str]) -> Text {
   match words {
     ["join", ..] => "Type join ROOM NAME, as in: join creek ann"
     ["rejoin", ..] => "Type rejoin ROOM CODE, with the code that you got when you joined."
+    ["add", ..] => "Type add and a name for the computer dolphin, as in: add flip"
+    ["remove", ..] => "Type remove and a computer dolphin's name, as in: remove flip"
     ["start", ..] => "Type start by itself, or with a seed that's 0 or more, as in: start 7"
     ["map", ..] => "Type map and a level from 1 to 7, as in: map 3"
     ["take", ..] => "Type take and the number in a card's brackets, as in: take 1"
@@ -95,6 +107,13 @@ expect parse("join creek seventeenletters1") fails BadCommand { .. }
 expect parse([0xff]) fails BadCommand { .. }
 expect parse("swim B2") == :seated(:play(:swim(13)))
 expect parse("river +2") == :seated(:play(:say(2)))
+expect parse("add Flip") == :seated(:add("flip"))
+expect parse("remove Flip") == :seated(:remove("flip"))
+
+expect parse(each("add", "add a b", "add (computer)", "remove", "remove a!")) fails BadCommand {
+  ..,
+}
+
 expect parse("start 7") == :seated(:start(7))
 
 expect parse(

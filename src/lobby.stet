@@ -64,7 +64,7 @@ pub fn Lobby.list_rooms(self) -> Text {
   if names.is_empty() { return "No room has a free seat. Open one: join ROOM NAME\n" }
   var text = ""
   for name in names.first_items(max_rooms_listed) {
-    text.add("Room {name}: {@rooms.at(name).names().join(", ")}\n")
+    text.add("Room {name}: {@rooms.at(name).roster()}\n")
   }
 
   if names.size > max_rooms_listed { text.add("And {names.size - max_rooms_listed} more.\n") }
@@ -109,6 +109,8 @@ pub fn Lobby.ask_room(edit self, edit tx: Tx, id: ClientId, request: Request) {
   var mail = List<Message>()
   edit room = @rooms.at_to_edit(name)
   match request {
+    :add(player) => room.add_computer(player, Clock.monotonic(), edit mail)
+    :remove(player) => room.remove_computer(player, edit mail)
     :start(seed) => {
       luck = random.new(Random.bytes(8).load_le64(0))
       room.start(seed else Random.below(1_000_000), luck, Clock.monotonic(), edit mail)

@@ -5,6 +5,7 @@ import rate_limit { Window, WindowLimit }
 import sha256
 import ./chart
 import ./command { Name }
+import ./computer
 import ./forest { Seed }
 import ./game { Game, Move, Phase, PlayerCount, Seat, is_default, is_legal, max_players }
 import ./season { Round }
@@ -29,6 +30,7 @@ pub table Refusal  | advice: Str {
   room_full        | "That room is full."
   name_taken       | "Someone in that room has that name."
   no_such_seat     | "No seat in that room has that code."
+  no_such_computer | "No computer dolphin in this room has that name."
   too_many_joins   | "Too many have come and gone in that room. Try again in a minute."
   too_many_rejoins | "You've rejoined too often. Try again in a minute."
   too_few_players  | "A season needs at least two players."
@@ -37,13 +39,21 @@ pub table Refusal  | advice: Str {
 }
 
 // The dolphin of a player who has left stays until the season is over.
-type Presence = connected(ClientId) | cut_off(until: MonotonicTime) | left
+type Presence = connected(ClientId) | cut_off(until: MonotonicTime) | left | computer
 
-// Whoever knows the secret `code` can take the seat.
-data Player { name: Name, presence: Presence, code: Text, rejoins: Window = Window() }
+// Whoever knows the secret `code` can take the seat. A computer dolphin has none.
+data Player { name: Name, presence: Presence, code: Text?, rejoins: Window = Window() }
 
 fn Player.client(self) -> ClientId? {
   if @presence is :connected(client) { client } else { none }
+}
+
+fn Player.has_code(self, code: Str) -> Bool {
+  @code is some(own) and sha256.constant_time_eq(own, code)
+}
+
+fn Player.label(self) -> Text {
+  if @presence is :computer { "{@name} (computer)" } else { @name }
 }
 
 fn Player.is_wait_over(self, now: MonotonicTime) -> Bool {
@@ -68,6 +78,10 @@ pub type Room {
 
 spec fn has_left(players: [Player], seat: Int) -> Bool {
   players.get(seat) is some(player) and player.presence is :left
+}
+
+spec fn is_computer(players: [Player], seat: Int) -> Bool {
+  players.get(seat) is some(player) and player.presence is :computer
 }
 
 spec fn is_seat_of(players: [Player], seat: Int, client: ClientId) -> Bool {
@@ -131,9 +145,10 @@ spec fn is_carried_on(before: Room, after: Room, now: MonotonicTime) -> Bool {
 pub fn Room.new() -> Room { Room {} }
 
 pub fn Room.is_deserted(self) -> Bool {
-  claim result == every seat in 0..@players.size { has_left(@players, seat) }
+  claim result
+    == every seat in 0..@players.size { has_left(@players, seat) or is_computer(@players, seat) }
 
-  @players.all(player => player.presence is :left)
+  @players.all(player => player.presence is :left | :computer)
 }
 
 pub fn Room.is_attended(self) -> Bool {
@@ -156,12 +171,21 @@ pub fn Room.join(
 ) {
   claim keeps_seats(old @players, self, leaver: none)
 
+  @admit(Player { name, presence: :connected(client), code }, now, edit mail)
+}
+
+pub fn Room.add_computer(edit self, name: Name, now: MonotonicTime, edit mail: List<Message>) {
+  claim keeps_seats(old @players, self, leaver: none)
+
+  @admit(Player { name, presence: :computer, code: none }, now, edit mail)
+}
+
+pub fn Room.remove_computer(edit self, name: Name, edit mail: List<Message>) {
   if @game is not none { fail Refusal.under_way }
-  if @players.size >= max_players { fail Refusal.room_full }
-  if @players.any(player => player.name == name) { fail Refusal.name_taken }
-  if @joins.try_take(arrival_limit, now) is :wait(_) { fail Refusal.too_many_joins }
-  @players.push(Player { name, presence: :connected(client), code })
-  @announce("{name} joins. {@seating()}", edit mail)
+  seat = @players.find_where(player => player.presence is :computer and player.name == name)
+    else fail Refusal.no_such_computer
+  _ = @players.remove(seat)
+  @announce("{name} leaves.\n", edit mail)
 }
 
 // Returns the client that had the seat until now, since a dead connection can go unnoticed a while.
@@ -186,8 +210,7 @@ pub fn Room.rejoin(
     @players.any(player => player.code == code and player.presence == :connected(client))
   }
 
-  seat = @players.find_where(player => sha256.constant_time_eq(player.code, code))
-    else fail Refusal.no_such_seat
+  seat = @players.find_where(player => player.has_code(code)) else fail Refusal.no_such_seat
   if @players[seat].rejoins.try_take(arrival_limit, now) is :wait(_) {
     fail Refusal.too_many_rejoins
   }
@@ -387,6 +410,16 @@ pub fn Room.preview(self, level: Level) -> Text {
 
 fn Room.running(self) -> edit Game { @game else panic("a season is under way") }
 
+fn Room.admit(edit self, take newcomer: Player, now: MonotonicTime, edit mail: List<Message>) {
+  name = newcomer.name
+  if @game is not none { fail Refusal.under_way }
+  if @players.size >= max_players { fail Refusal.room_full }
+  if @players.any(player => player.name == name) { fail Refusal.name_taken }
+  if @joins.try_take(arrival_limit, now) is :wait(_) { fail Refusal.too_many_joins }
+  @players.push(newcomer)
+  @announce("{name} joins. {@seating()}", edit mail)
+}
+
 fn Room.mark_as_left(edit self, seat: Seat, edit mail: List<Message>) {
   @players[seat].presence = :left
   @announce("{@players[seat].name} leaves.\n", edit mail)
@@ -407,6 +440,15 @@ fn Room.make_default_move(edit self, seat: Seat, edit mail: List<Message>) {
   }
 }
 
+fn Room.make_computer_move(edit self, seat: Seat, edit mail: List<Message>) {
+  claim 0 <= moves_left(self) < moves_left(old self)
+  claim is_no_earlier(old self, self)
+
+  @make_move(seat, computer.choose_move(@running(), seat), edit mail) catch _ {
+    panic("the computer's move is legal")
+  }
+}
+
 // The seats whose turn it is.
 fn Room.movers(self) -> List<Seat> {
   claim if @game is some(game) and not game.waiting.is_empty() { not result.is_empty() }
@@ -419,7 +461,7 @@ fn Room.movers(self) -> List<Seat> {
   game.seats().filter(seat => game.is_turn_of(seat))
 }
 
-// Moves for any players who have left, and then prompts for the next turn or ends the season.
+// Makes the moves that nobody waits for, and then prompts for the next turn or ends the season.
 fn Room.carry_on(edit self, now: MonotonicTime, edit mail: List<Message>) {
   claim before Game.play(position, seat, made) {
     is_default(position, made) and has_left(old @players, seat)
@@ -434,8 +476,12 @@ fn Room.carry_on(edit self, now: MonotonicTime, edit mail: List<Message>) {
   loop {
     decreases moves_left(self)
 
-    seat = @movers().first_where(mover => @players[mover].presence is :left) else break
-    @make_default_move(seat, edit mail)
+    seat = @movers().first_where(mover => @players[mover].presence is :left | :computer) else break
+    if @players[seat].presence is :left {
+      @make_default_move(seat, edit mail)
+    } else {
+      @make_computer_move(seat, edit mail)
+    }
   }
 
   if @running().phase is :over { return @end_season(edit mail) }
@@ -453,15 +499,17 @@ fn Room.end_season(edit self, edit mail: List<Message>) {
   @game = none
   @turn = none
   @deadline = none
-  @players.retain(player => player.presence is :connected(_))
+  @players.retain(player => player.presence is :connected(_) | :computer)
   @announce(@seating(), edit mail)
 }
 
-pub fn Room.names(self) -> List<Text> { @players.map(player => player.name) }
+fn Room.names(self) -> List<Text> { @players.map(player => player.name) }
+
+pub fn Room.roster(self) -> Text { @players.map(player => player.label()).join(", ") }
 
 fn Room.seating(self) -> Text {
   next = if @players.size >= game.min_players { "Type start to begin" } else { "Wait for a friend" }
-  "Seated: {@names().join(", ")}. {next}.\n"
+  "Seated: {@roster()}. {next}.\n"
 }
 
 fn Room.seat_of(self, client: ClientId) -> Seat {

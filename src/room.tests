@@ -61,6 +61,14 @@ test "a player who is cut off every three seconds always gets their seat back" {
   }
 }
 
+test "nobody can rejoin as a computer dolphin, even with an empty code" {
+  now = Clock.monotonic()
+  var room = Room(), mail = List<Message>()
+  room.join(0, "ann", "ann's", now, edit mail)
+  room.add_computer("flip", now, edit mail)
+  expect room.rejoin(1, each("", "flip"), now, edit mail) fails Refusal.no_such_seat
+}
+
 // What can happen while says are being given. A seat's first client has its number as an id.
 type Meanwhile =
   | say(seat: SomeSeat, here: Amount, there: Amount)
