@@ -153,7 +153,7 @@ pub fn Game.outlook(self) -> (Level, Level) {
   (season.level_after(@round, -most), season.level_after(@round, most))
 }
 
-// The move that's made for a player who has left or run out of time.
+// The move that's made for a player who has run out of time.
 pub fn Game.default_move(self) -> Move {
   require @phase is not :over and not @waiting.is_empty()
   claim never panics

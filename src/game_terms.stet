@@ -19,8 +19,8 @@ pub spec fn is_legal(game: Game, seat: Int, move: Move) -> Bool {
   }
 }
 
-// What rules.txt promises a player who leaves or runs out of time: to pass over no card, to stay
-// and to say 0.
+// What rules.txt promises a player who runs out of time: to pass over no card, to stay and
+// to say 0.
 pub spec fn is_default(game: Game, move: Move) -> Bool {
   match move {
     :draft(number) => every i in 0..game.offer.size { i + 1 >= number or game.offer[i] is none }

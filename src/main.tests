@@ -29,6 +29,8 @@ fn rejoin_line(reply: Str) -> Text {
   rest.cut('\n').0
 }
 
+fn left_news(player: Str) -> Text { "{player} leaves.\nThe computer plays for {player}.\n" }
+
 // Seats ann and bob and starts a season. Returns their names in the order of the first draft.
 fn start_season() -> (Text, Text) {
   seat("creek", ["ann", "bob"])
@@ -227,7 +229,9 @@ test "nobody is told a say as players leave, rejoin and run out of time" with sc
     expect secret == """
       {sayer} has had a say.
       {sayer} leaves.
+      The computer plays for {sayer}.
       {leaver} leaves.
+      The computer plays for {leaver}.
       {leaver} has had a say.
       {idler} is cut off, and has two minutes to come back.
       {sayer} is back.
@@ -266,7 +270,7 @@ test "a season goes on without a player who stays cut off, and ends when all do"
     wait(10s)
     expect send(second, "take 2\n").ends_with("Waiting for {first}.\n")
     wait(112s)
-    expect receive(second).starts_with("{first} leaves.\n{first} stays at ")
+    expect receive(second).starts_with("{left_news(first)}{first} swims from f5 to ")
     expect play_out([second]).ends_with("Seated: {second}. Wait for a friend.\n")
 
     seat("creek", [first])
@@ -470,7 +474,7 @@ test "a code stops working once its seat is given up" with scenarios {
     in_season = rejoin_line(send("ann", "join creek ann\nstart 7\nleave\n"))
     expect in_season != between_seasons
     expect send("ann", "{between_seasons}\n") == refused
-    expect play_out(["bob"]).contains("bob and ann share the win!\n")
+    expect play_out(["bob"]).contains("ann wins!\n")
     expect send("ann", "{in_season}\n") == refused
   })
 }
@@ -539,7 +543,7 @@ test "leaving or quitting during a season takes effect at once" with scenarios {
     _ = send(ann, line)
     close(ann)
     news = receive(bob)
-    expect news.starts_with("{ann} leaves.\n{ann} takes swim ") and news.contains("Cards:  [2] ")
+    expect news.starts_with("{left_news(ann)}{ann} takes swim ") and news.contains("Cards:  [2] ")
     expect news.ends_with("> Draft a card: take NUMBER\n")
 
     _ = send(bob, line)
@@ -598,7 +602,7 @@ test "a cut-off player's turn can run out, and after two minutes they leave" wit
     expect receive(bob) == ""
     creek.wait_until(151s)
     later = receive(bob)
-    expect later.starts_with("{ann} leaves.\n{ann} stays at f5.\n")
+    expect later.starts_with("{left_news(ann)}{ann} swims from f5 to ")
     expect later.ends_with("swim SQUARE, or stay\n")
 
     creek.wait_until(3m)
@@ -623,7 +627,7 @@ test "being cut off again starts a new two minutes, but not a new turn" with sce
     creek.wait_until(228.9s)
     expect receive(bob) == ""
     creek.wait_until(231s)
-    expect receive(bob) == "{ann} leaves.\n"
+    expect receive(bob) == left_news(ann)
   })
 }
 

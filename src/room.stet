@@ -48,6 +48,8 @@ fn Player.client(self) -> ClientId? {
   if @presence is :connected(client) { client } else { none }
 }
 
+fn Player.is_played_by_computer(self) -> Bool { @presence is :left | :computer }
+
 fn Player.has_code(self, code: Str) -> Bool {
   @code is some(own) and sha256.constant_time_eq(own, code)
 }
@@ -148,7 +150,7 @@ pub fn Room.is_deserted(self) -> Bool {
   claim result
     == every seat in 0..@players.size { has_left(@players, seat) or is_computer(@players, seat) }
 
-  @players.all(player => player.presence is :left | :computer)
+  @players.all(player => player.is_played_by_computer())
 }
 
 pub fn Room.is_attended(self) -> Bool {
@@ -423,6 +425,9 @@ fn Room.admit(edit self, take newcomer: Player, now: MonotonicTime, edit mail: L
 fn Room.mark_as_left(edit self, seat: Seat, edit mail: List<Message>) {
   @players[seat].presence = :left
   @announce("{@players[seat].name} leaves.\n", edit mail)
+  if @game is not none {
+    @announce("The computer plays for {@players[seat].name}.\n", edit mail)
+  }
 }
 
 fn Room.make_move(edit self, seat: Seat, move: Move, edit mail: List<Message>) {
@@ -461,7 +466,7 @@ fn Room.movers(self) -> List<Seat> {
   game.seats().filter(seat => game.is_turn_of(seat))
 }
 
-// Makes the moves that nobody waits for, and then prompts for the next turn or ends the season.
+// Makes the computer's moves, and then prompts for the next turn or ends the season.
 fn Room.carry_on(edit self, now: MonotonicTime, edit mail: List<Message>) {
   claim before Game.play(position, seat, made) {
     is_default(position, made) and has_left(old @players, seat)
@@ -476,12 +481,8 @@ fn Room.carry_on(edit self, now: MonotonicTime, edit mail: List<Message>) {
   loop {
     decreases moves_left(self)
 
-    seat = @movers().first_where(mover => @players[mover].presence is :left | :computer) else break
-    if @players[seat].presence is :left {
-      @make_default_move(seat, edit mail)
-    } else {
-      @make_computer_move(seat, edit mail)
-    }
+    seat = @movers().first_where(mover => @players[mover].is_played_by_computer()) else break
+    @make_computer_move(seat, edit mail)
   }
 
   if @running().phase is :over { return @end_season(edit mail) }

@@ -1,3 +1,6 @@
+import ./game { in_forest_7 }
+import ./helpers { square_named }
+
 // Clients 0 to 2 have just started a season.
 fn started_room(now: MonotonicTime) -> Room {
   var room = Room(), mail = List<Message>()
@@ -67,6 +70,101 @@ test "nobody can rejoin as a computer dolphin, even with an empty code" {
   room.join(0, "ann", "ann's", now, edit mail)
   room.add_computer("flip", now, edit mail)
   expect room.rejoin(1, each("", "flip"), now, edit mail) fails Refusal.no_such_seat
+}
+
+// A room that has reached a position. Each person's id is their seat, and flip is a computer.
+fn room_with(names: [Name], take position: Game, edit mail: List<Message>) -> Room {
+  now = Clock.monotonic()
+  var room = Room(), ignored = List<Message>()
+  for seat, name in names {
+    if name == "flip" {
+      room.add_computer(name, now, edit ignored)
+    } else {
+      room.join(seat, name, "{name}'s", now, edit ignored)
+    }
+  }
+
+  room.game = position
+  room.carry_on(now, edit mail)
+  room
+}
+
+// Empties the mail, and returns what it held for one client.
+fn read_by(client: ClientId, edit mail: List<Message>) -> Text {
+  replace(edit mail, [])
+    .filter(message => message.to == client)
+    .map(message => message.text)
+    .join("")
+}
+
+test "a computer dolphin moves as soon as it's its turn" {
+  var mail = List<Message>()
+  var room = room_with(["flip", "ann"], in_forest_7(), edit mail)
+  expect read_by(1, edit mail)
+    == "flip takes swim 10.\nCards:  [2] river 1  [3] river 2\n> Draft a card: take NUMBER\n"
+  room.play(1, :draft(2), Clock.monotonic(), edit mail)
+  expect read_by(1, edit mail).starts_with("ann takes river 1.\nflip swims from f5 to j1.\n")
+}
+
+test "a computer dolphin's say and catch read as any player's do" {
+  var mail = List<Message>()
+  var room = room_with(["ann", "flip"], in_forest_7([:swim(10), :river(2), :river(2)]), edit mail)
+  room.play(0, :draft(1), Clock.monotonic(), edit mail)
+  expect read_by(0, edit mail).contains("ann takes swim 10.\nflip takes river 2.\n")
+  room.play(0, :swim(square_named("h9")), Clock.monotonic(), edit mail)
+  expect read_by(0, edit mail).starts_with("""
+    ann swims from f5 to h9.
+    flip stays at f5.
+    flip has had a say.
+    The river falls to 1 (3 by itself, flip -2).
+    ann is stranded, and catches nothing.
+    flip hunts alone, and catches 2.
+
+    """)
+}
+
+test "the computer makes several seats' says in seat order, whatever the order of play" {
+  var mail = List<Message>()
+  var room = room_at_says(7, 4, 1, Clock.monotonic())
+  speakers = copy room.running().waiting
+  expect not speakers.is_sorted()
+  listener = room.running().order[3]
+  for seat in speakers { room.disconnect(seat, Clock.monotonic(), edit mail) }
+  room.end_waits(Clock.monotonic() + 2m, edit mail)
+  expect read_by(listener, edit mail)
+    .contains(speakers.sorted().map(seat => "p{seat} has had a say.\n").join(""))
+}
+
+test "the computer has a say for a player who leaves, and gives way when he rejoins" {
+  (amount, shown) = each((-1, "-1"), (0, "0"), (1, "+1"))
+  now = Clock.monotonic()
+  var mail = List<Message>()
+  var room = room_with(["ann", "bob"], in_forest_7(round: 3, squares: ["h9", "f5"]), edit mail)
+  moves: List<Move> = [:draft(2), :draft(3), :stay, :stay, :say(amount)]
+  for i, move in moves { room.play(i % 2, move, now, edit mail) }
+  mail.clear()
+  room.leave(1, now, edit mail)
+  news = read_by(0, edit mail)
+  expect news.starts_with("bob leaves.\nThe computer plays for bob.\nbob has had a say.\n")
+  expect news.contains("(4 by itself, ann {shown}, bob +2).\n")
+
+  _ = room.rejoin(1, "bob's", now, edit mail)
+  while room.movers() == [0] { room.play(0, room.running().default_move(), now, edit mail) }
+  expect room.running().round == 4 and read_by(0, edit mail).ends_with("Waiting for bob.\n")
+}
+
+test "a player who runs out of time stays, but the computer swims for one who leaves" {
+  now = Clock.monotonic()
+  var mail = List<Message>()
+  var room = room_with(["bob", "ann"], in_forest_7(), edit mail)
+  for seat in 0..2 { room.play(seat, :draft(seat + 1), now, edit mail) }
+  mail.clear()
+  var stalled = copy room
+  stalled.enforce_clock(now + 2m, edit mail)
+  expect read_by(1, edit mail).starts_with("bob is out of time.\nbob stays at f5.\n")
+  room.leave(0, now, edit mail)
+  expect read_by(1, edit mail)
+    .starts_with("bob leaves.\nThe computer plays for bob.\nbob swims from f5 to j1.\n")
 }
 
 // What can happen while says are being given. A seat's first client has its number as an id.

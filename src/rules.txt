@@ -21,8 +21,9 @@ In each round:
 If your square dries out, you're stranded. You catch nothing in that round,
 and in place of your next swim you're carried to the nearest river square.
 
-You have two minutes for each turn. If you run out of time or leave, you take
-the first card, stay where you are and say 0.
+You have two minutes for each turn. If you run out of time, you take the first
+card, stay where you are or say 0. If you leave, the computer plays your
+dolphin until you rejoin.
 
 If you're cut off, you have two minutes to rejoin before you count as having
 left. The others wait for your turns, but the clock keeps running.

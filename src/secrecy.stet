@@ -35,7 +35,7 @@ pub proof fn views_hide_says(
   }
 }
 
-// A room shows these too, by moving for a player who has left or run out of time.
+// A room shows these too, by moving for a player who has run out of time.
 pub proof fn turns_hide_says(a: Game, b: Game, seat: Seat) {
   require differ_in_says(a, b)
   claim a.is_turn_of(seat) == b.is_turn_of(seat)
