@@ -3,6 +3,8 @@
 import tasks
 import server/scenarios { checkpoint, close, send_sigterm, wait, write_bytes, write_bytes_until }
 
+const lone_advice = "Wait for a friend, or play the computer: add NAME"
+
 fn with_server(scenario: fn()) {
   scenarios.run(main, settings: ["--listen", "127.0.0.1:8090"], scenario)
 }
@@ -105,7 +107,7 @@ test "players see who comes and goes in their own room" with scenarios {
     reply = send("ann", "join creek ann\r\n")
     expect reply == """
       If you're cut off, reconnect and type: {rejoin_line(reply)}
-      ann joins. Seated: ann. Wait for a friend.
+      ann joins. Seated: ann. {lone_advice}
 
       """
     seat("lake", ["cy"])
@@ -271,7 +273,7 @@ test "a season goes on without a player who stays cut off, and ends when all do"
     expect send(second, "take 2\n").ends_with("Waiting for {first}.\n")
     wait(112s)
     expect receive(second).starts_with("{left_news(first)}{first} swims from f5 to ")
-    expect play_out([second]).ends_with("Seated: {second}. Wait for a friend.\n")
+    expect play_out([second]).ends_with("Seated: {second}. {lone_advice}\n")
 
     seat("creek", [first])
     expect send(first, "start\n").contains("== Round 1 of 7")
@@ -372,6 +374,7 @@ test "when several connections rejoin at once, one ends up with the seat" with s
 test "a newcomer can read the rules and find a room with a free seat" with scenarios {
   with_server(() => {
     expect send("eve", "rules\n").contains("Catch the most fish")
+    for line in ["rules\n", "help\n"] { expect send("eve", line).contains("add NAME") }
     expect send("eve", "rooms\n") == "No room has a free seat. Open one: join ROOM NAME\n"
     _ = start_season()
     seat("full", ["a", "b", "c", "d"])
@@ -661,7 +664,7 @@ test "a room that nobody comes back to ends" with scenarios {
       expect creek.rejoin(player).ends_with("! No seat in that room has that code.\n")
     }
 
-    expect send("cy", "join creek cy\n").ends_with("cy joins. Seated: cy. Wait for a friend.\n")
+    expect send("cy", "join creek cy\n").ends_with("cy joins. Seated: cy. {lone_advice}\n")
   })
 }
 
@@ -749,7 +752,7 @@ test "a season's end gives up a cut-off player's seat, and a room with nobody co
       expect send(sayer, "rooms\n").starts_with("No room has a free seat.")
       expect send("cy", "join creek cy\n").contains("Seated: cy.")
     } else {
-      expect receive(other).ends_with("Seated: {other}. Wait for a friend.\n")
+      expect receive(other).ends_with("Seated: {other}. {lone_advice}\n")
       wait(2m)
       expect receive(other) == ""
     }

@@ -509,8 +509,13 @@ fn Room.names(self) -> List<Text> { @players.map(player => player.name) }
 pub fn Room.roster(self) -> Text { @players.map(player => player.label()).join(", ") }
 
 fn Room.seating(self) -> Text {
-  next = if @players.size >= game.min_players { "Type start to begin" } else { "Wait for a friend" }
-  "Seated: {@roster()}. {next}.\n"
+  next = if @players.size >= game.min_players {
+    "Type start to begin."
+  } else {
+    "Wait for a friend, or play the computer: add NAME"
+  }
+
+  "Seated: {@roster()}. {next}\n"
 }
 
 fn Room.seat_of(self, client: ClientId) -> Seat {

@@ -27,3 +27,8 @@ dolphin until you rejoin.
 
 If you're cut off, you have two minutes to rejoin before you count as having
 left. The others wait for your turns, but the clock keeps running.
+
+To play alone or fill a seat, type add NAME between seasons for a computer
+dolphin, and remove NAME to send it away. It moves at once, by the same rules
+as you, and sees only what every player can. In each round it tries to catch
+more than its best rival, without being stranded.
