@@ -1,7 +1,12 @@
 test "a long list of rooms is cut short, so that it fits in an outbox" {
+  has_computers = each(false, true)
   var state = Lobby {}, tx = Tx.for_test()
   for i in 0..3 * (max_rooms_listed + 5) {
-    state.join(edit tx, state.connect(), (i / 3).zero_pad(16), i.zero_pad(16))
+    if has_computers and i % 3 > 0 {
+      state.ask_room(edit tx, state.last_id, :add(i.zero_pad(16)))
+    } else {
+      state.join(edit tx, state.connect(), (i / 3).zero_pad(16), i.zero_pad(16))
+    }
   }
 
   listed = state.list_rooms()
@@ -20,7 +25,12 @@ test "a full outbox gets a last line, and nothing after it" {
 
 data Seated { id: ClientId, code: Text }
 
-fn Lobby.start_season(edit self, edit tx: Tx, room_name: Name) -> List<Seated> {
+fn Lobby.start_season(
+  edit self,
+  edit tx: Tx,
+  room_name: Name,
+  has_computer: Bool = false,
+) -> List<Seated> {
   var players = List<Seated>()
   for name in ["ann", "bob"] {
     id = @connect()
@@ -30,6 +40,7 @@ fn Lobby.start_season(edit self, edit tx: Tx, room_name: Name) -> List<Seated> {
     players.push(Seated { id, code })
   }
 
+  if has_computer { @ask_room(edit tx, players[0].id, :add("flip")) }
   @ask_room(edit tx, players[0].id, :start(7))
   players
 }
@@ -74,6 +85,25 @@ test "1,000 rooms are kept with nobody connected, and a rejoin or a room's end m
   expect state.keeps_one_more(edit tx, "bay")
 }
 
+test "a room ends with its season if only a computer dolphin is left to keep a seat" {
+  var state = Lobby {}, tx = Tx.for_test()
+  ann = state.connect()
+  state.join(edit tx, ann, "creek", "ann")
+  state.ask_room(edit tx, ann, :add("flip"))
+  state.ask_room(edit tx, ann, :start(7))
+
+  // Ann lets each turn run out. In a copy of the lobby, she is cut off halfway through it.
+  while state.is_playing(ann) {
+    _ = tasks.sleep(1m)
+    var without_ann = copy state
+    without_ann.disconnect(edit tx, ann)
+    _ = tasks.sleep(1m)
+    without_ann.enforce_clock(edit tx, "creek")
+    state.enforce_clock(edit tx, "creek")
+    expect without_ann.rooms.has("creek") == state.is_playing(ann)
+  }
+}
+
 // One of the two players in one of two rooms.
 type Who = Int where 0 <= it < 4
 type Seconds = Int where 0 <= it <= 130
@@ -87,12 +117,16 @@ fn Lobby.rooms_without_clients(self) -> List<Text> {
 }
 
 test "whoever comes and goes, rooms with nobody connected are counted, and all end" (
+  has_computer: Bool,
   acts: List<(Who, Act)>,
 ) with Shared = new() {
   rooms: List<Name> = ["creek", "lake"]
   var players = List<Seated>()
   for name in rooms {
-    players += shared_state.change(Shared, (state, tx) => state.start_season(edit tx, name))
+    players += shared_state.change(
+      Shared,
+      (state, tx) => state.start_season(edit tx, name, has_computer),
+    )
   }
 
   for (who, act) in acts {

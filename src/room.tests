@@ -1,13 +1,19 @@
 import ./game { in_forest_7 }
 import ./helpers { square_named }
 
-// Clients 0 to 2 have just started a season.
-fn started_room(now: MonotonicTime) -> Room {
+// Clients 0 to 2 are seated.
+fn seated_room(now: MonotonicTime, has_computer: Bool) -> Room {
   var room = Room(), mail = List<Message>()
   for client in 0..3 {
     room.join(client, "p{client}", "code{client}", now, edit mail)
   }
 
+  if has_computer { room.add_computer("flip", now, edit mail) }
+  room
+}
+
+fn started_room(now: MonotonicTime, has_computer: Bool = false) -> Room {
+  var room = seated_room(now, has_computer), mail = List<Message>()
   room.start(7, random.new(1), now, edit mail)
   room
 }
@@ -329,14 +335,24 @@ type Step =
   | disconnect(Client)
   | rejoin(Client, owner: Client)
   | move(Client)
+  | add(Client)
+  | remove(Client)
   | start
   | wait(is_whole_turn: Bool)
 
 test "whoever comes and goes, the turn is with someone who is there or may come back" (
+  has_computer: Bool,
+  is_started: Bool,
   steps: List<Step>,
 ) {
   var now = Clock.monotonic()
-  var room = started_room(now), cut_off_at = Map<Text, MonotonicTime>()
+  var room = if is_started {
+    started_room(now, has_computer)
+  } else {
+    seated_room(now, has_computer)
+  }
+
+  var cut_off_at = Map<Text, MonotonicTime>()
   for step in steps {
     var mail = List<Message>()
     seated = room.players.filter_map(player => player.client())
@@ -354,6 +370,8 @@ test "whoever comes and goes, the turn is with someone who is there or may come 
         :leave(id) if seated.has(id) => room.leave(id, now, edit mail)
         :move(id) if seated.has(id) =>
           room.play(id, room.game?.default_move() else :stay, now, edit mail)
+        :add(id) => room.add_computer("p{id}", now, edit mail)
+        :remove(id) => room.remove_computer("p{id}", edit mail)
         :start => room.start(7, random.new(1), now, edit mail)
         else => {}  // The lobby refuses the rest.
       }
@@ -371,7 +389,7 @@ test "whoever comes and goes, the turn is with someone who is there or may come 
 
     expect mail.all(message => room.players.any(player => player.client() == message.to))
     if room.game is none {
-      expect room.players.all(player => player.client() is not none)
+      expect room.players.all(player => (player.client() is none) == (player.code is none))
       cut_off_at = Map()
       continue
     }

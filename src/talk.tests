@@ -3,7 +3,7 @@ import ./command { Request }
 // A few clients, so that their commands overlap.
 type Other = Int where 0 <= it < 3
 
-type Act = join | rejoin(owner: Other) | leave | ask(Request) | quit | reconnect
+type Act = join | rejoin(owner: Other) | leave | add | remove | ask(Request) | quit | reconnect
 
 fn connect() -> ClientId { shared_state.change(Shared, (state, _) => state.connect()) }
 
@@ -26,6 +26,8 @@ test "whatever others type, and however fast, they can't come near filling a pla
           :join => run(id, :join("creek", who.zero_pad(16)))
           :rejoin(owner) => run(id, :rejoin("creek", codes[owner]))
           :leave => run(id, :leave)
+          :add => run(id, :seated(:add("thelongestname16")))
+          :remove => run(id, :seated(:remove("thelongestname16")))
           :ask(request) => run(id, :seated(request))
           :quit => run(id, :quit)
           :reconnect => disconnect(replace(edit others[who], connect()))

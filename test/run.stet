@@ -1,5 +1,6 @@
-// Tries the built server on real sockets, with a whole season in many full rooms at once, and then
-// with one room more than it keeps for players who are cut off.
+// Tries the built server on real sockets, with a whole season in many full rooms at once, then in
+// as many where one person plays three computers, and then with one room more than it keeps for
+// players who are cut off.
 import exec
 import net
 import settings
@@ -12,8 +13,9 @@ const room_count = 100
 fn long_name(prefix: Str, number: Int) -> Text { "{prefix}{number.zero_pad(15)}" }
 
 // Plays a season on one connection, and returns the line that names the winners.
-fn play(client: net.Conn, room: Str, name: Str) -> Text {
+fn play(client: net.Conn, room: Str, name: Str, computers: Int = 0) -> Text {
   client.add("rooms\njoin {room} {name}\n".bytes)
+  for i in 0..computers { client.add("add {long_name("c", i)}\n".bytes) }
   var unread = "", first_card = ""
   loop {
     unread.add((client.next() else panic("{name} was cut off in {room}")).utf8_lossy())
@@ -22,9 +24,10 @@ fn play(client: net.Conn, room: Str, name: Str) -> Text {
     for line in whole_lines.lines() {
       match line.words().list() {
         ["!", ..] => panic("{name} was refused in {room}: {line}")
-        [who, "joins.", ..] if who == name and line.count(",") == 3 => {
+        [who, "joins.", ..] if (who == name or computers > 0) and line.count(",") == 3 => {
           client.add("start {Int.max_value()}\n".bytes)
         }
+        ["Waiting", ..] if computers > 0 => panic("{name} waited for a computer in {room}")
         ["Cards:", number, ..] => first_card = number.trim_prefix("[").trim_suffix("]")
         [">", "Draft", ..] => client.add("take {first_card}\n".bytes)
         [">", "You", ..] => client.add("stay\n".bytes)
@@ -81,6 +84,11 @@ fn main() {
   for i, verdict in verdicts {
     if verdict != verdicts[i - i % 4] { panic("players in one room were told different winners") }
   }
+
+  _ = tasks.map_index(
+    room_count,
+    i => play(net.connect("127.0.0.1", port), long_name("s", i), long_name("p", 0), computers: 3),
+  )
 
   abandoned = List.filled_by(1001, i => abandon_season(port, long_name("a", i)))
   for (room, expected) in [(1000, "! No seat"), (999, "is back."), (0, "is back.")] {
