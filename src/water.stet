@@ -104,10 +104,21 @@ fn spread(wet: Area, start: Square, area: Area) -> Area {
 
   var wider: Area = [false; square_count]
   for end in 0..square_count {
-    wider[end] = wet[end] and (end == start or grid.neighbors(end).any(via => area[via]))
+    wider[end] = wet[end] and (end == start or borders(area, end))
   }
 
   wider
+}
+
+// This is most of the computer's work, so it doesn't build a list as `grid.neighbors` does.
+fn borders(area: Area, square: Square) -> Bool {
+  claim result == any via in 0..square_count { touches(via, square) and area[via] }
+
+  (column, row) = (grid.column_of(square), grid.row_of(square))
+  (row > 0 and area[square - grid.columns])
+    or (column > 0 and area[square - 1])
+    or (column < grid.columns - 1 and area[square + 1])
+    or (row < grid.rows - 1 and area[square + grid.columns])
 }
 
 spec fn is_next(wet: Area, start: Int, area: Area, end: Square) -> Bool {
