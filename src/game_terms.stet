@@ -39,7 +39,7 @@ spec fn ends_round(before: Game, after: Game) -> Bool {
 }
 
 // Where a round leaves the river, when its says add up to `total`.
-spec fn due_level(round: Round, total: Int) -> Int {
+pub spec fn due_level(round: Round, total: Int) -> Int {
   min(max(season.natural_level(round) + total, 1), 7)
 }
 
@@ -153,4 +153,12 @@ pub spec fn differ_in_says(a: Game, b: Game) -> Bool {
     and (a.level, a.round, a.phase) == (b.level, b.round, b.phase)
     and (a.offer, a.order, a.waiting) == (b.offer, b.order, b.waiting)
     and identical(a.luck, b.luck)
+}
+
+// Whether two games are the same in all that players are shown. They may differ in the says that
+// are in, and in the luck that draws the cards and shoals to come.
+pub spec fn look_alike(a: Game, b: Game) -> Bool {
+  (a.floor, a.dolphins, a.fish) == (b.floor, b.dolphins, b.fish)
+    and (a.level, a.round, a.phase) == (b.level, b.round, b.phase)
+    and (a.offer, a.order, a.waiting) == (b.offer, b.order, b.waiting)
 }

@@ -95,7 +95,7 @@ pub fn count_fish(pool: Area, fish: Fish) -> Size {
 }
 
 // The fish in the part of a pool that comes before the square `end`.
-spec fn fish_before(pool: Area, fish: Fish, end: Int) -> Int {
+pub spec fn fish_before(pool: Area, fish: Fish, end: Int) -> Int {
   range_list(0, end)
     .sum(square => if pool.get(square) == true { fish.get(square) else 0 } else { 0 })
 }

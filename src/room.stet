@@ -5,7 +5,7 @@ import rate_limit { Window, WindowLimit }
 import sha256
 import ./chart
 import ./command { Name }
-import ./computer
+import ./computer { is_best_move }
 import ./forest { Seed }
 import ./game { Game, Move, Phase, PlayerCount, Seat, is_default, is_legal, max_players }
 import ./season { Round }
@@ -86,6 +86,10 @@ spec fn is_computer(players: [Player], seat: Int) -> Bool {
   players.get(seat) is some(player) and player.presence is :computer
 }
 
+spec fn computer_plays(players: [Player], seat: Int) -> Bool {
+  is_computer(players, seat) or has_left(players, seat)
+}
+
 spec fn is_seat_of(players: [Player], seat: Int, client: ClientId) -> Bool {
   players.get(seat) is some(player) and player.presence == :connected(client)
 }
@@ -101,10 +105,11 @@ spec fn is_gone(players: [Player], seat: Int, now: MonotonicTime) -> Bool {
 }
 
 // During a season, a player keeps the same seat, and so the same dolphin, and any wait for them is
-// unchanged. After it, only one who is connected has to keep a seat.
+// unchanged. After it, only one who is connected or a computer has to keep a seat.
 spec fn keeps_seat(player: Player, seat: Int, after: Room) -> Bool {
   after.players.get(seat) == player
-    or (after.game is none and (player.presence is not :connected(_) or after.players.has(player)))
+    or (after.game is none
+      and (player.presence is :left | :cut_off(_) or after.players.has(player)))
 }
 
 spec fn keeps_seats(before: [Player], after: Room, leaver: ClientId?) -> Bool {
@@ -130,15 +135,16 @@ spec fn is_no_earlier(before: Room, after: Room) -> Bool {
   later.waiting.all(seat => earlier.waiting.has(seat))
 }
 
-// Whether the season is over and only connected players have seats, or else it waits for nobody who
-// has left. The turn's two minutes began `now`, unless it's the same turn as `before`.
+// Whether the season is over and only connected players and computers have seats, or else it waits
+// for no seat that the computer plays. The turn's two minutes began `now`, unless it's the same
+// turn as `before`.
 spec fn is_carried_on(before: Room, after: Room, now: MonotonicTime) -> Bool {
   game = after.game else return after.deadline is none
-    and after.players.all(player => player.presence is :connected(_))
+    and after.players.all(player => player.presence is :connected(_) | :computer)
 
   game.phase is not :over
     and (every seat in 0..game.dolphins.size {
-      not (game.is_turn_of(seat) and has_left(after.players, seat))
+      not (game.is_turn_of(seat) and computer_plays(after.players, seat))
     })
     and after.turn == turn_in(game)
     and after.deadline == if after.turn == before.turn { before.deadline } else { now + 2m }
@@ -147,8 +153,7 @@ spec fn is_carried_on(before: Room, after: Room, now: MonotonicTime) -> Bool {
 pub fn Room.new() -> Room { Room {} }
 
 pub fn Room.is_deserted(self) -> Bool {
-  claim result
-    == every seat in 0..@players.size { has_left(@players, seat) or is_computer(@players, seat) }
+  claim result == every seat in 0..@players.size { computer_plays(@players, seat) }
 
   @players.all(player => player.is_played_by_computer())
 }
@@ -183,6 +188,12 @@ pub fn Room.add_computer(edit self, name: Name, now: MonotonicTime, edit mail: L
 }
 
 pub fn Room.remove_computer(edit self, name: Name, edit mail: List<Message>) {
+  // Nobody loses a seat but the computer dolphin that's named, and that only between seasons.
+  claim every seat, before in old @players {
+    keeps_seat(before, seat, self)
+      or (@game is none and before.presence is :computer and before.name == name)
+  }
+
   if @game is not none { fail Refusal.under_way }
   seat = @players.find_where(player => player.presence is :computer and player.name == name)
     else fail Refusal.no_such_computer
@@ -226,8 +237,8 @@ pub fn Room.rejoin(
 
 pub fn Room.leave(edit self, client: ClientId, now: MonotonicTime, edit mail: List<Message>) {
   claim before Game.play(position, seat, made) {
-    is_default(position, made)
-      and (has_left(old @players, seat) or is_seat_of(old @players, seat, client))
+    is_best_move(position, seat, made)
+      and (computer_plays(old @players, seat) or is_seat_of(old @players, seat, client))
   }
 
   claim old @game is none or @is_deserted() or is_carried_on(old self, self, now)
@@ -274,7 +285,8 @@ pub fn Room.is_any_wait_over(self, now: MonotonicTime) -> Bool {
 // Gives up on the players who were cut off, and haven't come back in time.
 pub fn Room.end_waits(edit self, now: MonotonicTime, edit mail: List<Message>) {
   claim before Game.play(position, seat, made) {
-    is_default(position, made) and is_gone(old @players, seat, now)
+    is_best_move(position, seat, made)
+      and (is_computer(old @players, seat) or is_gone(old @players, seat, now))
   }
 
   // Exactly those whose time is up leave.
@@ -293,7 +305,9 @@ pub fn Room.end_waits(edit self, now: MonotonicTime, edit mail: List<Message>) {
   }
 
   // A room that nobody has come back to is deserted.
-  claim if (every seat in 0..(old @players).size { is_gone(old @players, seat, now) }) {
+  claim if (every seat in 0..(old @players).size {
+    is_computer(old @players, seat) or is_gone(old @players, seat, now)
+  }) {
     @is_deserted()
   }
 
@@ -313,7 +327,7 @@ pub fn Room.start(
   edit mail: List<Message>,
 ) {
   claim before Game.play(position, seat, made) {
-    is_default(position, made) and has_left(old @players, seat)
+    is_best_move(position, seat, made) and computer_plays(old @players, seat)
   }
 
   claim if succeeds { is_carried_on(old self, self, now) }
@@ -336,7 +350,7 @@ pub fn Room.play(
 ) {
   // A client's move is made as it was given, for their own seat and no other player who is there.
   claim before Game.play(position, seat, made) {
-    (has_left(old @players, seat) and is_default(position, made))
+    (computer_plays(old @players, seat) and is_best_move(position, seat, made))
       or (is_seat_of(old @players, seat, client) and made == move)
   }
 
@@ -375,10 +389,10 @@ pub fn Room.is_overdue(self, now: MonotonicTime) -> Bool {
 // Moves for whoever has let their turn run out.
 pub fn Room.enforce_clock(edit self, now: MonotonicTime, edit mail: List<Message>) {
   claim before Game.play(position, seat, made) {
-    is_default(position, made)
-      and is_past(old @deadline, now)
+    is_past(old @deadline, now)
       and old @game is some(game)
-      and (game.is_turn_of(seat) or has_left(old @players, seat))
+      and ((game.is_turn_of(seat) and is_default(position, made))
+        or (computer_plays(old @players, seat) and is_best_move(position, seat, made)))
   }
 
   claim if is_past(old @deadline, now) { is_carried_on(old self, self, now) }
@@ -469,7 +483,7 @@ fn Room.movers(self) -> List<Seat> {
 // Makes the computer's moves, and then prompts for the next turn or ends the season.
 fn Room.carry_on(edit self, now: MonotonicTime, edit mail: List<Message>) {
   claim before Game.play(position, seat, made) {
-    is_default(position, made) and has_left(old @players, seat)
+    is_best_move(position, seat, made) and computer_plays(old @players, seat)
   }
 
   claim is_carried_on(old self, self, now)

@@ -3,7 +3,8 @@
 //
 // A room's messages are made of what's compared here, so add any new way of showing a game.
 import ./chart
-import ./game { Event, Game, Illegal, Move, Seat, differ_in_says }
+import ./computer
+import ./game { Event, Game, Illegal, Move, Seat, differ_in_says, look_alike }
 import ./story
 import ./water { Level }
 
@@ -40,6 +41,12 @@ pub proof fn turns_hide_says(a: Game, b: Game, seat: Seat) {
   require differ_in_says(a, b)
   claim a.is_turn_of(seat) == b.is_turn_of(seat)
   claim if a.is_turn_of(seat) { a.default_move() == b.default_move() }
+}
+
+// The computer can't cheat, and so its moves give no say away either.
+pub proof fn computer_sees_no_secrets(a: Game, b: Game, seat: Seat) {
+  require look_alike(a, b) and a.is_turn_of(seat)
+  claim computer.choose_move(a, seat) == computer.choose_move(b, seat)
 }
 
 type Outcome = made(List<Event>) | refused(Illegal)

@@ -51,12 +51,31 @@ pub fn reach(wet: Area, start: Square, steps: Size) -> Area {
   area
 }
 
+// Whether `fewest` is the length of the shortest swim to `end`, or none if that's over `limit`.
+pub spec fn is_fewest(wet: Area, start: Int, end: Int, limit: Int, fewest: Size?) -> Bool {
+  steps = fewest else return not can_swim(wet, start, end, limit)
+  can_swim(wet, start, end, limit)
+    and can_swim(wet, start, end, steps)
+    and not can_swim(wet, start, end, steps - 1)
+}
+
 // The fewest steps that lead to each square, for the squares that a swim of at most `steps`
 // reaches.
 pub fn fewest_steps(wet: Area, start: Square, steps: Size) -> [Size?; square_count] {
+  claim every end in 0..square_count { is_fewest(wet, start, end, steps, result[end]) }
+
   var fewest: [Size?; square_count] = [none; square_count]
   var area: Area = [false; square_count]
   for taken in 0..steps + 1 {
+    invariant every end in 0..square_count { area[end] == can_swim(wet, start, end, taken - 1) }
+    invariant every end in 0..square_count { is_fewest(wet, start, end, taken - 1, fewest[end]) }
+
+    prove every end in 0..square_count {
+      if area[end] { can_swim(wet, start, end, taken) }
+    } by {
+      steps_may_be_spare(wet, start, end, taken - 1, taken)
+    }
+
     area = spread(wet, start, area)
     for end in 0..square_count {
       if area[end] and fewest[end] is none { fewest[end] = taken }
@@ -194,6 +213,14 @@ proof fn steps_may_be_spare(wet: Area, start: Int, end: Int, steps: Int, more: I
     } by {
       steps_may_be_spare(wet, start, via, steps - 1, more - 1)
     }
+  }
+}
+
+pub proof fn fewest_is_unique(wet: Area, start: Int, end: Int, limit: Int, a: Size?, b: Size?) {
+  claim if is_fewest(wet, start, end, limit, a) and is_fewest(wet, start, end, limit, b) { a == b }
+
+  if a is some(first) and b is some(second) {
+    steps_may_be_spare(wet, start, end, min(first, second), max(first, second) - 1)
   }
 }
 
