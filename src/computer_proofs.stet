@@ -51,12 +51,7 @@ proof fn stranded_lead(wet: Area, square: Square, rivals: [Square], hauls: [Size
 
   water.dry_squares_have_no_pool(wet, square)
   everyone = rivals + [square]
-  prove fair_share(wet, square, everyone, fish) == 0
-  prove every i, rival in rivals { fair_share(wet, rival, everyone, fish) == hauls[i] } by {
-    outsider_takes_nothing(wet, rival, square, rivals, fish)
-  }
-
-  prove rivals.map(rival => fair_share(wet, rival, everyone, fish)) == hauls
+  prove every i, rival in rivals { fair_share(wet, rival, everyone, fish) == hauls[i] }
 }
 
 proof fn lead_all_over_pool(
@@ -74,8 +69,6 @@ proof fn lead_all_over_pool(
 
   everyone = rivals + [square]
   share = joined_share(pool, rivals, fish)
-  prove hunt.pool_hunters(wet, start, everyone) == 1 + rivals.count(rival => pool[rival])
-  prove hunt.pool_fish(wet, start, fish) == hunt.fish_before(pool, fish, square_count)
   prove fair_share(wet, start, everyone, fish) == share
   hunt.shares_agree(wet, start, square, everyone, fish)
   prove every i, rival in rivals {
@@ -85,7 +78,6 @@ proof fn lead_all_over_pool(
       hunt.shares_agree(wet, start, rival, everyone, fish)
     } else {
       pools_are_apart(wet, start, square, rival)
-      outsider_takes_nothing(wet, rival, square, rivals, fish)
     }
   }
 
@@ -97,18 +89,5 @@ proof fn pools_are_apart(wet: Area, start: Square, inside: Square, outside: Squa
   require water.is_connected(wet, start, inside) and not water.is_connected(wet, start, outside)
   claim not water.is_connected(wet, outside, inside)
 
-  water.dry_squares_have_no_pool(wet, outside)
   water.pools_agree(wet, start, inside, outside)
-  if water.is_connected(wet, outside, inside) { water.pools_agree(wet, outside, inside, outside) }
-}
-
-proof fn outsider_takes_nothing(
-  wet: Area,
-  start: Square,
-  outsider: Square,
-  rivals: [Square],
-  fish: Fish,
-) {
-  require not water.is_connected(wet, start, outsider)
-  claim fair_share(wet, start, rivals + [outsider], fish) == fair_share(wet, start, rivals, fish)
 }

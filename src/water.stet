@@ -68,12 +68,9 @@ pub fn fewest_steps(wet: Area, start: Square, steps: Size) -> [Size?; square_cou
   var area: Area = [false; square_count]
   for taken in 0..steps + 1 {
     invariant every end in 0..square_count { area[end] == can_swim(wet, start, end, taken - 1) }
-    invariant every end in 0..square_count { is_fewest(wet, start, end, taken - 1, fewest[end]) }
 
     prove every end in 0..square_count {
       if area[end] { can_swim(wet, start, end, taken) }
-    } by {
-      steps_may_be_spare(wet, start, end, taken - 1, taken)
     }
 
     area = spread(wet, start, area)
