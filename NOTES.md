@@ -1,7 +1,7 @@
 # Notes
 
 ## Open questions
-None.
+- Should talk have a limit on its pace? Everyone connected is meant to read every line, but endless talk would then disconnect a slow reader, against rule 8. So a player who is far behind misses others' talk, and no speaker is limited. A flood can still bury a prompt.
 
 ## Rules that must always hold
 1. My dolphin swims only through connected squares that are under water, and no further than my card allows. Any such swim is open to me.
@@ -18,6 +18,8 @@ None.
 12. The computer goes only by what every player can see. Nobody's secret say, and no card or shoal still to be drawn, makes any difference to its move.
 13. The computer's move is always one that a person in that seat could make, and nobody ever waits for it.
 14. The computer never plays for a person who is connected and hasn't left, or who is within their two minutes.
+15. Talk is never a move. It changes nothing in the game, and neither lengthens nor shortens a turn.
+16. Talk reaches only the speaker's room, and always as one line under the speaker's own name, so it can't pass for the server's words or another player's.
 
 ## Other rules
 src/rules.txt has the rules as players read them. These are the rest.
@@ -47,5 +49,7 @@ src/rules.txt has the rules as players read them. These are the rest.
 - In any minute a room takes at most 20 joins, counting each `add`, and a seat 20 rejoins.
 - Names of rooms and players are 1 to 16 ASCII letters or digits, and capitals are lowered. `add` and `remove` refuse any other name as `join` does.
 - `rooms` lists the first 100 in alphabetical order, and counts the rest.
-- A connection is closed after a line over 256 bytes, a minute of not reading, or 64 KB of output that's waiting to be sent.
+- `chat` drops spaces, tabs and carriage returns at either end of its text. What remains has to be 1 to 200 characters from the space to `~`, which is checked before the speaker's seat is.
+- A player misses a line of another's talk if it would leave over 32 KB waiting to reach them. Nobody is told. They still get all other news, and their own talk.
+- A connection is closed after a line over 256 bytes, a minute of not reading, or 64 KB of output that's waiting to be sent. But a `chat` line over 256 bytes is only refused, as bad text is.
 - It's also closed after 30 minutes of silence, or a minute's pause within a line, but not until its player's season is over.
