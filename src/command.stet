@@ -7,6 +7,9 @@ import ./water { Level }
 // Other players see names, so a name can't hold anything that could pass for the server's words.
 pub type Name = Text where 1 <= it.size <= 16 and it.bytes.all(b => b is 'a'..='z' | '0'..='9')
 
+// What a player says to their room. With no control characters, it can't start or redraw a line.
+pub type Remark = Text where 1 <= it.size <= 200 and it.bytes.all(b => b is ' '..='~')
+
 pub type Command =
   | help
   | rules
@@ -14,6 +17,7 @@ pub type Command =
   | join(room: Name, player: Name)
   | rejoin(room: Name, code: Text)
   | seated(Request)
+  | chat(Remark)
   | leave
   | quit
 
@@ -43,6 +47,7 @@ pub const help: Text = """
   river N          have your say, as in: river +1, river -1 or river 0
   look             show the board and whose turn it is
   map LEVEL        show the board as it would be with the river at that level
+  chat TEXT        talk to everyone in your room, as in: chat Nice swim!
   leave            give up your seat
   rejoin ROOM CODE get your seat back, with the code from when you joined
   help             show this list
@@ -50,8 +55,12 @@ pub const help: Text = """
 
   """
 
-// Capital letters and extra spaces make no difference.
+const chat_advice = "Type chat and up to 200 plain characters, as in: chat Nice swim!"
+const remark_padding = ascii_set(" \t\r")
+
+// Capital letters and extra spaces make no difference, except within a remark.
 pub fn parse(line: [u8]) -> Command fails BadCommand {
+  if after_chat(line) is some(rest) { return :chat(parse_remark(rest)) }
   text = line.utf8_lossy().lower_ascii()
   match text.words().list() {
     ["help"] => :help
@@ -63,6 +72,18 @@ pub fn parse(line: [u8]) -> Command fails BadCommand {
     ["quit"] => :quit
     words => :seated(parse_request(words) else fail BadCommand { advice: usage(words) })
   }
+}
+
+// The rest of a line whose first word is chat.
+fn after_chat(line: [u8]) -> [u8]? {
+  typed = line.trim_start()
+  word_size = typed.find_where(b => b.is_space()) else typed.size
+  if typed[..word_size].equals_no_case_ascii("chat") { typed[word_size..] } else { none }
+}
+
+fn parse_remark(typed: [u8]) -> Remark fails BadCommand {
+  Remark.of(typed.trim_chars(remark_padding).utf8_lossy())
+    else fail BadCommand { advice: chat_advice }
 }
 
 fn parse_request(words: [Str]) -> Request? {
@@ -119,3 +140,23 @@ expect parse("start 7") == :seated(:start(7))
 expect parse(
   each("start -1", "start 9223372036854775808", "map 0", "map 8", "swim m1", "take")
 ) fails BadCommand { .. }
+
+expect parse("\tChat\t\r Hi  there \t\r") == :chat("Hi  there")
+
+test "a remark holds only plain characters, and loses only the padding at its ends" {
+  for code in 0..256 {
+    byte = u8(code)
+    (within, around) = (concat(["chat a", [byte], "b"]), concat(["chat ", [byte], "a", [byte]]))
+    if 32 <= code <= 126 {
+      expect parse(within) == :chat("a{Char(byte)}b")
+    } else {
+      expect parse(within) fails BadCommand { .. }
+    }
+
+    match code {
+      9 | 13 | 32 => expect parse(around) == :chat("a")
+      33..=126 => expect parse(around) == :chat("{Char(byte)}a{Char(byte)}")
+      else => expect parse(around) fails BadCommand { .. }
+    }
+  }
+}

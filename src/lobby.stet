@@ -4,7 +4,7 @@ import codec
 import random
 import shared_state { SharedState, Table, Tx, Visitor }
 import tasks
-import ./command { Name, Request }
+import ./command { Name, Remark, Request }
 import ./room { ClientId, Message, Refusal, Room }
 
 // A client that falls further behind than this is disconnected.
@@ -121,6 +121,10 @@ pub fn Lobby.ask_room(edit self, edit tx: Tx, id: ClientId, request: Request) {
   }
 
   @deliver(edit tx, mail)
+}
+
+pub fn Lobby.chat(edit self, edit tx: Tx, id: ClientId, remark: Remark) {
+  @deliver(edit tx, @rooms.at(@room_of(id)).chat(id, remark))
 }
 
 fn Lobby.enforce_clock(edit self, edit tx: Tx, name: Str) {

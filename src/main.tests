@@ -873,3 +873,127 @@ test "a computer dolphin doesn't keep a room going" with scenarios {
     expect send("cy", "join creek cy\n").contains("Seated: cy.")
   })
 }
+
+const bad_chat = "! Type chat and up to 200 plain characters, as in: chat Nice swim!\n"
+
+test "talk reaches only the speaker's room, and needs a seat" with scenarios {
+  with_server(() => {
+    seat("creek", ["ann", "bob"])
+    seat("pond", ["cy"])
+    expect send("di", "help\n").contains("\nchat TEXT ")
+    expect send("ann", "chat Ready when you are.\n") == "<ann> Ready when you are.\n"
+    expect receive("bob") == "<ann> Ready when you are.\n"
+    expect receive("cy") == "" and receive("di") == ""
+    expect send("di", "chat hello\n") == "! Take a seat first: join ROOM NAME\n"
+    expect send("di", "chat\n") == bad_chat
+    expect not send("di", "join creek di\nlook\n").contains("Ready")
+  })
+}
+
+test "talk keeps its capitals and inner spaces, and is never a prompt or a command" with scenarios {
+  with_server(() => {
+    seat("creek", ["ann", "bob"])
+    for (typed, heard) in [
+      ("  CHAT   Go  LEFT, ann!  \r\n", "<bob> Go  LEFT, ann!\n"),
+      ("chat > Draft a card: take NUMBER\n", "<bob> > Draft a card: take NUMBER\n"),
+      ("chat quit\n", "<bob> quit\n"),
+    ] {
+      expect send("bob", typed) == heard and receive("ann") == heard
+    }
+
+    expect send("bob", "look\n") == "Seated: ann, bob. Type start to begin.\n"
+  })
+}
+
+test "talk is 1 to 200 plain characters, and nobody else reads any other" with scenarios {
+  with_server(() => {
+    seat("creek", ["ann", "bob"])
+    longest = "x".repeat(200)
+    expect send("ann", "chat {longest}\n") == "<ann> {longest}\n"
+    expect receive("bob") == "<ann> {longest}\n"
+    refused: List<Text> = ["{longest}x", "   ", "olá", "a\tb", "a\rb", "a\u{1b}b"]
+    for text in refused { expect send("ann", "chat {text}\n") == bad_chat }
+    expect send("ann", "chatter\n") == "! That isn't a command. Type help for the list.\n"
+    expect receive("bob") == ""
+  })
+}
+
+test "talk makes no move, and leaves a turn its two minutes" with scenarios {
+  with_server(() => {
+    creek = start_timed_season()
+    TimedSeason { ann, bob, .. } = creek
+    boards = [ann, bob].map(player => send(player, "look\n"))
+    creek.wait_until(1m)
+    expect send(bob, "chat Take card 3.\n") == "<{bob}> Take card 3.\n"
+    expect send(ann, "chat take 3\n") == "<{bob}> Take card 3.\n<{ann}> take 3\n"
+    expect receive(bob) == "<{ann}> take 3\n"
+    expect [ann, bob].map(player => send(player, "look\n")) == boards
+
+    creek.wait_until(118.9s)
+    expect receive(bob) == ""
+    creek.wait_until(121s)
+    news = receive(bob)
+    expect news.starts_with("{ann} is out of time.\n{ann} takes ") and news.contains("Cards:  [2] ")
+  })
+}
+
+test "a player may bluff about a say" with scenarios {
+  with_server(() => {
+    (ann, bob) = start_season()
+    for (player, line) in [(ann, "take 2"), (bob, "take 3"), (ann, "stay"), (bob, "stay")] {
+      _ = send(player, "{line}\n")
+    }
+
+    _ = send(ann, "river -1\nchat I said +1, honest.\n")
+    expect receive(bob) == "{ann} has had a say.\n<{ann}> I said +1, honest.\n"
+    expect send(bob, "river 0\n").contains("(3 by itself, {ann} -1, {bob} 0).\n")
+  })
+}
+
+test "talk isn't kept for a player who is cut off, or sent to one who has left" with scenarios {
+  with_server(() => {
+    creek = start_timed_season()
+    board = send("bob", "look\n")
+    close("bob")
+    expect receive("ann") == cut_off_news("bob")
+    expect send("ann", "chat Are you there?\n") == "<ann> Are you there?\n"
+    expect creek.rejoin("bob").cut('\n').1 == "bob is back.\n{board}"
+    expect send("bob", "chat Yes.\n") == "<bob> Yes.\n"
+    expect receive("ann") == "bob is back.\n<bob> Yes.\n"
+
+    _ = send("bob", "leave\n")
+    expect send("ann", "chat Bye.\n") == "{left_news("bob")}<ann> Bye.\n"
+    expect send("bob", "chat Wait.\n") == "! Take a seat first: join ROOM NAME\n"
+  })
+}
+
+test "a connection whose seat was taken neither talks nor listens" with scenarios {
+  with_server(() => {
+    rejoin = rejoin_line(send("old", "join creek ann\n"))
+    expect send("new", "{rejoin}\nchat Hello.\n").ends_with("\n<ann> Hello.\n")
+    expect send("old", "chat Me too.\n")
+      == "Another connection has taken your seat, using your code.\n! Take a seat first: join ROOM NAME\n"
+    expect receive("new") == ""
+  })
+}
+
+test "a computer dolphin doesn't answer talk" with scenarios {
+  with_server(() => {
+    _ = send("ann", "join creek ann\nadd flip\n")
+    expect send("ann", "chat Good luck.\n") == "<ann> Good luck.\n"
+    expect receive("ann") == ""
+  })
+}
+
+test "when players talk at once, all read the same whole lines in the same order" with scenarios {
+  with_server(() => {
+    players: List<Str> = ["ann", "bob", "cy", "di"]
+    seat("creek", players)
+    var heard = simulate(only: [], () => tasks.map(players, who => send(who, "chat 1\nchat 2\n")))
+    for i, player in players {
+      heard[i].add(receive(player))
+      expect heard[i] == heard[0] and heard[i].lines().size == 8
+      expect heard[i].lines().filter_map(line => line.strip_prefix("<{player}> ")) == ["1", "2"]
+    }
+  })
+}

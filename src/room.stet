@@ -4,7 +4,7 @@ import random
 import rate_limit { Window, WindowLimit }
 import sha256
 import ./chart
-import ./command { Name }
+import ./command { Name, Remark }
 import ./computer { is_best_move }
 import ./forest { Seed }
 import ./game { Game, Move, Phase, PlayerCount, Seat, is_default, is_legal, max_players }
@@ -422,6 +422,12 @@ pub fn Room.look(self, client: ClientId) -> Text {
 pub fn Room.preview(self, level: Level) -> Text {
   game = @game else fail Refusal.not_started
   "With the river at level {level}:\n{chart.at_level(game, level)}"
+}
+
+pub fn Room.chat(self, client: ClientId, remark: Remark) -> List<Message> {
+  var mail = List<Message>()
+  @announce("<{@players[@seat_of(client)].name}> {remark}\n", edit mail)
+  mail
 }
 
 fn Room.running(self) -> edit Game { @game else panic("a season is under way") }

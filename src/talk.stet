@@ -78,6 +78,7 @@ fn run(id: ClientId, parsed: Command) {
     :join(room_name, player) => state.join(edit tx, id, room_name, player)
     :rejoin(room_name, code) => state.rejoin(edit tx, id, room_name, code)
     :seated(request) => state.ask_room(edit tx, id, request)
+    :chat(remark) => state.chat(edit tx, id, remark)
     :leave => state.leave(edit tx, id)
     :quit => state.quit(edit tx, id)
   })
