@@ -50,6 +50,6 @@ src/rules.txt has the rules as players read them. These are the rest.
 - Names of rooms and players are 1 to 16 ASCII letters or digits, and capitals are lowered. `add` and `remove` refuse any other name as `join` does.
 - `rooms` lists the first 100 in alphabetical order, and counts the rest.
 - `chat` drops spaces, tabs and carriage returns at either end of its text. What remains has to be 1 to 200 characters from the space to `~`, which is checked before the speaker's seat is.
-- A player misses a line of another's talk if it would leave over 32 KB waiting to reach them. Nobody is told. They still get all other news, and their own talk.
+- A player misses others' talk if it would leave over 32 KB waiting to reach them. Nobody is told. They still get all other news, and their own talk.
 - A connection is closed after a line over 256 bytes, a minute of not reading, or 64 KB of output that's waiting to be sent. But a `chat` line over 256 bytes is only refused, as bad text is.
 - It's also closed after 30 minutes of silence, or a minute's pause within a line, but not until its player's season is over.

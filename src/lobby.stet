@@ -10,6 +10,9 @@ import ./room { ClientId, Message, Refusal, Room }
 // A client that falls further behind than this is disconnected.
 pub const max_outbox_size = 64 << 10
 
+// A client that's further behind than this misses others' talk, which leaves space for the news.
+pub const max_talk_backlog = max_outbox_size / 2
+
 // This keeps the list of rooms well within an outbox.
 const max_rooms_listed = 100
 
@@ -22,7 +25,21 @@ pub const output_added = tasks.Notify.new()
 pub shared port Shared = SharedState<Lobby>
 
 // If `is_last` is set, the connection ends once `text` is sent.
-pub data Outbox { text: Text = "", is_last: Bool = false }
+pub data Outbox {
+  text: Text = "",
+  talk: List<(Size, Size)> = [],  // where each line of another player's talk starts and ends
+  is_last: Bool = false,
+}
+
+pub fn Outbox.without_talk(self) -> Text {
+  var kept = "", at = 0
+  for (start, end) in @talk {
+    kept.add(@text[at..start])
+    at = end
+  }
+
+  kept + @text[at..]
+}
 
 data Client { outbox: Outbox = Outbox {}, room: Name? = none }
 
@@ -124,7 +141,11 @@ pub fn Lobby.ask_room(edit self, edit tx: Tx, id: ClientId, request: Request) {
 }
 
 pub fn Lobby.chat(edit self, edit tx: Tx, id: ClientId, remark: Remark) {
-  @deliver(edit tx, @rooms.at(@room_of(id)).chat(id, remark))
+  mail = @rooms.at(@room_of(id)).chat(id, remark)
+  for message in mail {
+    Message { to, text } = message
+    if to == id { @tell(edit tx, to, text) } else { @pass_on_talk(edit tx, to, text) }
+  }
 }
 
 fn Lobby.enforce_clock(edit self, edit tx: Tx, name: Str) {
@@ -176,6 +197,14 @@ pub fn Lobby.tell(edit self, edit tx: Tx, id: ClientId, text: Str) {
   outbox.is_last = outbox.text.size + text.size > max_outbox_size
   outbox.text.add(if outbox.is_last { "You fell too far behind. Goodbye.\n" } else { text })
   tx.wake_all(output_added.derive(id))
+}
+
+fn Lobby.pass_on_talk(edit self, edit tx: Tx, id: ClientId, line: Str) {
+  edit outbox = @clients.at_to_edit(id).outbox
+  end = outbox.text.size + line.size
+  if outbox.is_last or end > max_talk_backlog { return }
+  outbox.talk.push((outbox.text.size, end))
+  @tell(edit tx, id, line)
 }
 
 fn Lobby.deliver(edit self, edit tx: Tx, mail: [Message]) {

@@ -23,6 +23,38 @@ test "a full outbox gets a last line, and nothing after it" {
     == Outbox { text: "{filler}You fell too far behind. Goodbye.\n", is_last: true }
 }
 
+test "others' talk fills at most half of an outbox, and one player's backlog costs no other" {
+  var state = Lobby {}, tx = Tx.for_test()
+  (ann, bob, cy) = (state.connect(), state.connect(), state.connect())
+  for (id, name) in [(ann, "ann"), (bob, "bob"), (cy, "cy")] {
+    state.join(edit tx, id, "creek", name)
+  }
+
+  for id in [ann, bob, cy] { _ = state.take_outbox(id) }
+
+  remark = "x".repeat(121)
+  heard = "<bob> {remark}\n"  // 256 of these make 32 KB.
+  for _ in 0..600 {
+    state.chat(edit tx, bob, remark)
+    for id in [bob, cy] { expect state.take_outbox(id).text == heard }
+  }
+
+  state.chat(edit tx, ann, "Hush!")
+  state.leave(edit tx, bob)
+  outbox = state.take_outbox(ann)
+  expect outbox.text == "{heard.repeat(256)}<ann> Hush!\nbob leaves.\n" and not outbox.is_last
+}
+
+test "leaving others' talk out of an outbox keeps the news and the player's own talk" {
+  var state = Lobby {}, tx = Tx.for_test()
+  (ann, bob) = (state.connect(), state.connect())
+  for (id, name) in [(ann, "ann"), (bob, "bob")] { state.join(edit tx, id, "creek", name) }
+  _ = state.take_outbox(ann)
+  for speaker in [bob, ann, bob, bob] { state.chat(edit tx, speaker, "Hi.") }
+  state.leave(edit tx, bob)
+  expect state.take_outbox(ann).without_talk() == "<ann> Hi.\nbob leaves.\n"
+}
+
 data Seated { id: ClientId, code: Text }
 
 fn Lobby.start_season(

@@ -997,3 +997,42 @@ test "when players talk at once, all read the same whole lines in the same order
     }
   })
 }
+
+test "a flood of talk can't cost a player who is slow to read their seat or their turn"
+    with scenarios {
+  with_server(() => {
+    creek = start_timed_season()
+    TimedSeason { ann, bob, .. } = creek
+    remark = "x".repeat(200)
+    heard = "<{ann}> {remark}\n"
+
+    // This is more than bob's connection and outbox hold together.
+    for _ in 0..10 {
+      expect send(ann, "chat {remark}\n".repeat(100)) == heard.repeat(100)
+    }
+
+    _ = send(ann, "take 1\n")
+    wait(100s)
+    expect receive(ann) == ""
+    news = receive(bob).replace(heard, "")
+    expect news.starts_with("{ann} takes swim ") and news.ends_with("> Draft a card: take NUMBER\n")
+
+    _ = send(ann, "chat Sorry.\n")
+    expect send(bob, "take 2\n").starts_with("<{ann}> Sorry.\n{bob} takes river ")
+  })
+}
+
+test "players who keep up miss no talk, however much there is" with scenarios {
+  with_server(() => {
+    seat("creek", ["ann", "bob"])
+    typed = List.filled_by(1000, i => "chat {i.zero_pad(200)}\n").join("")
+    expected = typed.replace("chat", "<ann>")
+    var heard = ""
+    for lines in typed.lines().chunks(100) {
+      _ = send("ann", lines.join("\n") + "\n")
+      heard.add(receive("bob"))
+    }
+
+    expect heard == expected
+  })
+}

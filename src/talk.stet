@@ -6,7 +6,7 @@ import tasks
 import server/listener
 import ./command { Command }
 import ./game { Illegal }
-import ./lobby { Shared }
+import ./lobby { Outbox, Shared }
 import ./room { ClientId, Refusal }
 
 const max_line_size = 256
@@ -33,7 +33,7 @@ pub fn handle_connection(edit connection: listener.Connection) {
   tell(visit.id, greeting)
   loop {
     outbox = shared_state.change(Shared, (state, _) => state.take_outbox(visit.id))
-    connection.send(outbox.text)
+    send_outbox(edit connection, outbox)
     if outbox.is_last { return }
 
     set_timeouts(edit connection, visit.id)
@@ -60,6 +60,13 @@ pub fn handle_connection(edit connection: listener.Connection) {
 
     if parsed is :quit { return connection.send("Goodbye.\n") }
   }
+}
+
+// A socket that stays full for a minute is closed, so others' talk mustn't be what fills it.
+fn send_outbox(edit connection: listener.Connection, outbox: Outbox) {
+  misses_talk = not outbox.talk.is_empty()
+    and Net.unacked_bytes(connection.socket) + outbox.text.size > lobby.max_talk_backlog
+  if misses_talk { connection.send(outbox.without_talk()) } else { connection.send(outbox.text) }
 }
 
 // In a season only the room's clock may hurry a player, since a closed connection can cost a turn.

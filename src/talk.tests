@@ -3,7 +3,16 @@ import ./command { Request }
 // A few clients, so that their commands overlap.
 type Other = Int where 0 <= it < 3
 
-type Act = join | rejoin(owner: Other) | leave | add | remove | ask(Request) | quit | reconnect
+type Act =
+  | join
+  | rejoin(owner: Other)
+  | leave
+  | add
+  | remove
+  | ask(Request)
+  | chat
+  | quit
+  | reconnect
 
 fn connect() -> ClientId { shared_state.change(Shared, (state, _) => state.connect()) }
 
@@ -11,8 +20,9 @@ fn take_text(id: ClientId) -> Text {
   shared_state.change(Shared, (state, _) => state.take_outbox(id)).text
 }
 
-// The others repeat their commands with no pause, for as long as that brings ann any news.
-test "whatever others type, and however fast, they can't come near filling a player's outbox" (
+// The others repeat their commands with no pause, for as long as that brings ann any news. The rest
+// of an outbox is for talk, which lobby.tests checks.
+test "whatever others type, and however fast, the news can't fill half of a player's outbox" (
   acts: List<(Other, Act)>,
 ) with Shared = lobby.new() {
   ann = connect()
@@ -29,6 +39,7 @@ test "whatever others type, and however fast, they can't come near filling a pla
           :add => run(id, :seated(:add("thelongestname16")))
           :remove => run(id, :seated(:remove("thelongestname16")))
           :ask(request) => run(id, :seated(request))
+          :chat => run(id, :chat("x".repeat(200)))
           :quit => run(id, :quit)
           :reconnect => disconnect(replace(edit others[who], connect()))
         }
@@ -39,9 +50,10 @@ test "whatever others type, and however fast, they can't come near filling a pla
       }
     }
 
-    news = take_text(ann)
+    text = take_text(ann)
+    news = text.lines().filter(line => not line.starts_with("<"))
     if news.is_empty() { break }
-    sent += news.size
+    sent += news.sum(line => line.size + 1)
     expect sent < lobby.max_outbox_size / 2
   }
 }

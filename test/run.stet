@@ -1,6 +1,6 @@
 // Tries the built server on real sockets, with a whole season in many full rooms at once, then in
 // as many where one person plays three computers, and then with one room more than it keeps for
-// players who are cut off.
+// players who are cut off. Last, it floods a player with talk.
 import exec
 import net
 import settings
@@ -67,6 +67,23 @@ fn abandon_season(port: net.Port, room: Str) -> List<Text> {
   rejoin_lines
 }
 
+// One player says far more than a socket holds, while the other reads nothing.
+fn flood_with_talk(port: net.Port) {
+  (quiet, loud) = (net.connect("127.0.0.1", port), net.connect("127.0.0.1", port))
+  (name, remark) = (long_name("p", 0), "x".repeat(200))
+  _ = ask(quiet, "join flood ann", "joins.")
+  _ = ask(loud, "join flood {name}", "joins.")
+  for _ in 0..500 {
+    reply = ask(loud, "chat {remark}\n".repeat(100) + "look", "Seated: ")
+    if reply.count("<{name}> {remark}\n") != 100 { panic("a speaker missed their own talk") }
+  }
+
+  _ = ask(quiet, "chat Hush!", "<ann> Hush!\n")
+  _ = ask(quiet, "look", "Seated: ")
+  _ = ask(loud, "chat Sorry.", "Sorry.")
+  _ = ask(quiet, "", "<{name}> Sorry.\n")
+}
+
 fn main() {
   program = Env.get("PROGRAM") else panic("PROGRAM isn't set")
   port = settings.port("PORT") else panic("PORT isn't set")
@@ -94,6 +111,8 @@ fn main() {
   for (room, expected) in [(1000, "! No seat"), (999, "is back."), (0, "is back.")] {
     for line in abandoned[room] { _ = ask(net.connect("127.0.0.1", port), line, expected) }
   }
+
+  flood_with_talk(port)
 
   // On Windows, :term is a kill.
   stopped = exec.stop(server, :term, 10s)
