@@ -55,7 +55,7 @@ pub const help: Text = """
 
   """
 
-const chat_advice = "Type chat and up to 200 plain characters, as in: chat Nice swim!"
+pub const chat_advice = "Type chat and up to 200 plain characters, as in: chat Nice swim!"
 const remark_padding = ascii_set(" \t\r")
 
 // Capital letters and extra spaces make no difference, except within a remark.
@@ -75,7 +75,7 @@ pub fn parse(line: [u8]) -> Command fails BadCommand {
 }
 
 // The rest of a line whose first word is chat.
-fn after_chat(line: [u8]) -> [u8]? {
+pub fn after_chat(line: [u8]) -> [u8]? {
   typed = line.trim_start()
   word_size = typed.find_where(b => b.is_space()) else typed.size
   if typed[..word_size].equals_no_case_ascii("chat") { typed[word_size..] } else { none }

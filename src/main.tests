@@ -918,6 +918,33 @@ test "talk is 1 to 200 plain characters, and nobody else reads any other" with s
   })
 }
 
+test "talk that's too long for a line is only refused, and its end isn't a command" with scenarios {
+  ending = each("\n", "\r\n")
+  with_server(() => {
+    seat("creek", ["ann", "bob"])
+    for size in [256, 257, 258, 260, 512, 513, 516, 20_000] {
+      line = "chat x".pad_end(size - 4) + "quit"
+      expect send("ann", "{line}{ending}chat Oops.\n") == "{bad_chat}<ann> Oops.\n"
+      expect receive("bob") == "<ann> Oops.\n"
+    }
+
+    expect send("ann", "{" ".repeat(300)}\nchat Hi.\n") == "That line is too long. Goodbye.\n"
+  })
+}
+
+test "partway through overlong talk, a player gets news, and may pause for only a minute"
+    with scenarios {
+  with_server(() => {
+    seat("creek", ["ann", "bob", "cy"])
+    for player in ["ann", "cy"] { expect send(player, "chat ".pad_end(512, 'x')) == "" }
+    _ = send("bob", "chat Well?\n")
+    expect receive("ann") == "<bob> Well?\n"
+    expect send("ann", "quit\n") == bad_chat
+    wait(1m)
+    expect receive("bob") == "cy leaves.\n"
+  })
+}
+
 test "talk makes no move, and leaves a turn its two minutes" with scenarios {
   with_server(() => {
     creek = start_timed_season()

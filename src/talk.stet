@@ -31,6 +31,7 @@ fn disconnect(id: ClientId) {
 pub fn handle_connection(edit connection: listener.Connection) {
   visit = Visit { id: shared_state.change(Shared, (state, _) => state.connect()) }
   tell(visit.id, greeting)
+  var is_skipping_chat = false
   loop {
     outbox = shared_state.change(Shared, (state, _) => state.take_outbox(visit.id))
     send_outbox(edit connection, outbox)
@@ -38,11 +39,7 @@ pub fn handle_connection(edit connection: listener.Connection) {
 
     set_timeouts(edit connection, visit.id)
     connection.mark_idle()  // A shutdown doesn't wait for a connection that is between commands.
-    line = connection.read_line_or(
-      max_line_size,
-      lobby.output_added.derive(visit.id),
-      () => shared_state.read(Shared, state => state.has_output(visit.id)),
-    ) else continue
+    line = next_line(edit connection, visit.id, edit is_skipping_chat) else continue
     if line.trim().is_empty() { continue }
 
     // A typing mistake mustn't cost a player the game, so a bad line leaves the connection open.
@@ -60,6 +57,34 @@ pub fn handle_connection(edit connection: listener.Connection) {
 
     if parsed is :quit { return connection.send("Goodbye.\n") }
   }
+}
+
+// Returns none if there may be output to send first. A line that's too long ends the connection,
+// unless it's talk. That's skipped in pieces, with news still sent between them, and then refused.
+fn next_line(
+  edit connection: listener.Connection,
+  id: ClientId,
+  edit is_skipping_chat: Bool,
+) -> List<u8>? {
+  line = connection.read_line_or(
+    max_line_size,
+    lobby.output_added.derive(id),
+    () => shared_state.read(Shared, state => state.has_output(id)),
+  ) catch :too_long {
+    piece = connection.buffered()[..max_line_size]
+    if not is_skipping_chat and command.after_chat(piece) is none {
+      fail listener.EndReason.too_long
+    }
+
+    is_skipping_chat = true
+    connection.skip(max_line_size)
+    return none
+  }
+
+  if line is none or not is_skipping_chat { return line }
+  is_skipping_chat = false
+  refuse(id, command.chat_advice)
+  none
 }
 
 // A socket that stays full for a minute is closed, so others' talk mustn't be what fills it.

@@ -78,6 +78,7 @@ fn flood_with_talk(port: net.Port) {
     if reply.count("<{name}> {remark}\n") != 100 { panic("a speaker missed their own talk") }
   }
 
+  _ = ask(loud, "chat {"x".repeat(10 << 20)}", "! Type chat")
   _ = ask(quiet, "chat Hush!", "<ann> Hush!\n")
   _ = ask(quiet, "look", "Seated: ")
   _ = ask(loud, "chat Sorry.", "Sorry.")
