@@ -141,6 +141,9 @@ pub fn Lobby.ask_room(edit self, edit tx: Tx, id: ClientId, request: Request) {
 }
 
 pub fn Lobby.chat(edit self, edit tx: Tx, id: ClientId, remark: Remark) {
+  // Talk changes no game, seat or deadline.
+  claim identical(@rooms, old @rooms)
+
   mail = @rooms.at(@room_of(id)).chat(id, remark)
   for message in mail {
     Message { to, text } = message

@@ -150,6 +150,10 @@ spec fn is_carried_on(before: Room, after: Room, now: MonotonicTime) -> Bool {
     and after.deadline == if after.turn == before.turn { before.deadline } else { now + 2m }
 }
 
+spec fn is_one_plain_line(text: [u8]) -> Bool {
+  text.last() == '\n' and every at in 0..text.size - 1 { 32 <= text[at] <= 126 }
+}
+
 pub fn Room.new() -> Room { Room {} }
 
 pub fn Room.is_deserted(self) -> Bool {
@@ -425,6 +429,24 @@ pub fn Room.preview(self, level: Level) -> Text {
 }
 
 pub fn Room.chat(self, client: ClientId, remark: Remark) -> List<Message> {
+  // Talk goes to everyone who is connected in this room, and to nobody else.
+  claim every player in @players {
+    if player.presence is :connected(to) { result.any(message => message.to == to) }
+  }
+
+  claim every message in result {
+    @players.any(player => player.presence == :connected(message.to))
+  }
+
+  // It's under the speaker's own name.
+  claim any speaker in @players {
+    speaker.presence == :connected(client)
+      and every message in result { message.text == "<{speaker.name}> {remark}\n" }
+  }
+
+  // Nothing in it can start another line, or write over that name.
+  claim every message in result { is_one_plain_line(message.text) }
+
   var mail = List<Message>()
   @announce("<{@players[@seat_of(client)].name}> {remark}\n", edit mail)
   mail
