@@ -2,7 +2,7 @@
 
 ## Open questions
 - Should talk have a limit on its pace? Everyone connected is meant to read every line, but endless talk would then disconnect a slow reader, against rule 8. So a player who is far behind misses others' talk, and no speaker is limited. A flood can still bury a prompt.
-- Should a `chat` line over 256 bytes close the connection, as any other does? It's only refused, since talking too long shouldn't cost a seat.
+- Should a `chat` line over 256 bytes close the connection, as any other does? It's only refused, since talking too long shouldn't cost a seat. The limit counts padding, so a short text among hundreds of spaces is refused too.
 
 ## Rules that must always hold
 1. My dolphin swims only through connected squares that are under water, and no further than my card allows. Any such swim is open to me.

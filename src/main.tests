@@ -932,6 +932,15 @@ test "talk that's too long for a line is only refused, and its end isn't a comma
   })
 }
 
+test "padding around talk counts toward a line's 256 bytes" with scenarios {
+  with_server(() => {
+    seat("creek", ["ann", "bob"])
+    expect send("ann", "chat Hi.".pad_end(256) + "\n") == "<ann> Hi.\n"
+    expect send("ann", "chat Hi.".pad_end(257) + "\n") == bad_chat
+    expect receive("bob") == "<ann> Hi.\n"
+  })
+}
+
 test "partway through overlong talk, a player gets news, and may pause for only a minute"
     with scenarios {
   with_server(() => {
