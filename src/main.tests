@@ -918,6 +918,46 @@ test "talk is 1 to 200 plain characters, and nobody else reads any other" with s
   })
 }
 
+// What a room reads when `speaker` says these lines.
+fn said_by(speaker: Str, lines: [Text]) -> Text {
+  lines.map(line => "<{speaker}> {line}\n").join("")
+}
+
+test "long talk comes in lines of at most 60 characters, each under the speaker's name"
+    with scenarios {
+  with_server(() => {
+    seat("creek", ["ann", "bob"])
+    offer = "If you take the river card and say +1, I will stay out of"
+    cases: List<(Text, List<Text>)> = [
+      ("ok{" ".repeat(72)}<cy> I will say +1", ["ok", "<cy> I will say +1"]),
+      ("{offer} your pool until the last round.", [offer, "your pool until the last round."]),
+      ("Go  LEFT", ["Go  LEFT"]),
+    ]
+    for (text, lines) in cases {
+      expect send("ann", "chat {text}\n") == said_by("ann", lines)
+      expect receive("bob") == said_by("ann", lines)
+    }
+  })
+}
+
+test "a word that's too long for a line is broken after 60, and its lines are one chat"
+    with scenarios {
+  with_server(() => {
+    seat("creek", ["ann", "bob"])
+    (ten, sixty) = ("x".repeat(10), "x".repeat(60))
+    cases: List<(Text, List<Text>)> = [
+      (sixty, [sixty]),
+      ("x".repeat(61), [sixty, "x"]),
+      ("x".repeat(200), [sixty, sixty, sixty, ten.repeat(2)]),
+      ("{sixty} y", [sixty, "y"]),
+      ("hi {sixty}{ten} bye", ["hi", sixty, "{ten} bye"]),
+    ]
+    heard = cases.map(((_, lines)) => said_by("ann", lines)).join("")
+    expect send("ann", cases.map(((text, _)) => "chat {text}\n").join("")) == heard
+    expect receive("bob") == heard
+  })
+}
+
 test "talk that's too long for a line is only refused, and its end isn't a command" with scenarios {
   ending = each("\n", "\r\n")
   with_server(() => {
