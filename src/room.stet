@@ -154,6 +154,17 @@ spec fn is_one_plain_line(text: [u8]) -> Bool {
   text.last() == '\n' and every at in 0..text.size - 1 { 32 <= text[at] <= 126 }
 }
 
+spec fn starts_line(text: [u8], at: Int) -> Bool { at == 0 or text.get(at - 1) == '\n' }
+
+// Whether each line of `text` begins with `label`, and fits in 79 columns.
+spec fn has_label_on_every_row(text: [u8], label: [u8]) -> Bool {
+  every at in 0..text.size {
+    if starts_line(text, at) {
+      text[at..].starts_with(label) and any end in at..=at + 79 { text.get(end) == '\n' }
+    }
+  }
+}
+
 pub fn Room.new() -> Room { Room {} }
 
 pub fn Room.is_deserted(self) -> Bool {
@@ -442,6 +453,12 @@ pub fn Room.chat(self, client: ClientId, remark: Remark) -> List<Message> {
   claim any speaker in @players {
     speaker.presence == :connected(client)
       and every message in result { message.text == "<{speaker.name}> {remark}\n" }
+  }
+
+  // A screen of 80 columns shows who spoke on every row.
+  claim any speaker in @players {
+    speaker.presence == :connected(client)
+      and every message in result { has_label_on_every_row(message.text, "<{speaker.name}> ") }
   }
 
   // Nothing in it can start another line, or write over that name.
