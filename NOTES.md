@@ -20,7 +20,7 @@
 13. The computer's move is always one that a person in that seat could make, and nobody ever waits for it.
 14. The computer never plays for a person who is connected and hasn't left, or who is within their two minutes.
 15. Talk is never a move. It changes nothing in the game, and neither lengthens nor shortens a turn.
-16. Talk reaches only the speaker's room, and always as one line under the speaker's own name, so it can't pass for the server's words or another player's.
+16. Talk reaches only the speaker's room. Every line of it begins with the speaker's own name and fits in 79 columns, so it can't pass for the server's words or another player's.
 
 ## Other rules
 src/rules.txt has the rules as players read them. These are the rest.
@@ -51,6 +51,7 @@ src/rules.txt has the rules as players read them. These are the rest.
 - Names of rooms and players are 1 to 16 ASCII letters or digits, and capitals are lowered. `add` and `remove` refuse any other name as `join` does.
 - `rooms` lists the first 100 in alphabetical order, and counts the rest.
 - `chat` drops spaces, tabs and carriage returns at either end of its text. What remains has to be 1 to 200 characters from the space to `~`, which is checked before the speaker's seat is.
-- A player misses others' talk if it would leave over 32 KB waiting to reach them. Nobody is told. They still get all other news, and their own talk.
+- While more than 60 characters of a chat remain, it's broken at the last space among the first 61, and all the spaces there are dropped. If there's none, it's broken after 60. Its lines arrive together.
+- A player misses others' talk, a whole chat at a time, if it would leave over 32 KB waiting to reach them. Nobody is told. They still get all other news, and their own talk.
 - A connection is closed after a line over 256 bytes, a minute of not reading, or 64 KB of output that's waiting to be sent. But a `chat` line over 256 bytes is only refused, as bad text is.
 - It's also closed after 30 minutes of silence, or a minute's pause within a line, but not until its player's season is over.

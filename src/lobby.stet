@@ -27,7 +27,7 @@ pub shared port Shared = SharedState<Lobby>
 // If `is_last` is set, the connection ends once `text` is sent.
 pub data Outbox {
   text: Text = "",
-  talk: List<(Size, Size)> = [],  // where each line of another player's talk starts and ends
+  talk: List<(Size, Size)> = [],  // where each of the other players' chats starts and ends
   is_last: Bool = false,
 }
 
@@ -202,12 +202,12 @@ pub fn Lobby.tell(edit self, edit tx: Tx, id: ClientId, text: Str) {
   tx.wake_all(output_added.derive(id))
 }
 
-fn Lobby.pass_on_talk(edit self, edit tx: Tx, id: ClientId, line: Str) {
+fn Lobby.pass_on_talk(edit self, edit tx: Tx, id: ClientId, lines: Str) {
   edit outbox = @clients.at_to_edit(id).outbox
-  end = outbox.text.size + line.size
+  end = outbox.text.size + lines.size
   if outbox.is_last or end > max_talk_backlog { return }
   outbox.talk.push((outbox.text.size, end))
-  @tell(edit tx, id, line)
+  @tell(edit tx, id, lines)
 }
 
 fn Lobby.deliver(edit self, edit tx: Tx, mail: [Message]) {

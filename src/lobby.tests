@@ -32,8 +32,8 @@ test "others' talk fills at most half of an outbox, and one player's backlog cos
 
   for id in [ann, bob, cy] { _ = state.take_outbox(id) }
 
-  remark = "x".repeat(121)
-  heard = "<bob> {remark}\n"  // 256 of these make 32 KB.
+  remark = "x".repeat(114)
+  heard = "<bob> {remark[..60]}\n<bob> {remark[60..]}\n"  // 256 of these make 32 KB.
   for _ in 0..600 {
     state.chat(edit tx, bob, remark)
     for id in [bob, cy] { expect state.take_outbox(id).text == heard }
@@ -43,6 +43,19 @@ test "others' talk fills at most half of an outbox, and one player's backlog cos
   state.leave(edit tx, bob)
   outbox = state.take_outbox(ann)
   expect outbox.text == "{heard.repeat(256)}<ann> Hush!\nbob leaves.\n" and not outbox.is_last
+}
+
+test "a chat is missed whole, even if its first line would fit" {
+  var state = Lobby {}, tx = Tx.for_test()
+  (ann, bob) = (state.connect(), state.connect())
+  for (id, name) in [(ann, "ann"), (bob, "bob")] { state.join(edit tx, id, "creek", name) }
+  _ = state.take_outbox(ann)
+  news = "x".repeat(max_talk_backlog - 300)
+  state.tell(edit tx, ann, news)
+  for _ in 0..2 { state.chat(edit tx, bob, "y".repeat(180)) }
+  outbox = state.take_outbox(ann)
+  expect outbox.text == news + "<bob> {"y".repeat(60)}\n".repeat(3)
+  expect outbox.without_talk() == news
 }
 
 test "leaving others' talk out of an outbox keeps the news and the player's own talk" {

@@ -876,6 +876,16 @@ test "a computer dolphin doesn't keep a room going" with scenarios {
 
 const bad_chat = "! Type chat and up to 200 plain characters, as in: chat Nice swim!\n"
 
+// What a room reads when `speaker` says these lines.
+fn said_by(speaker: Str, lines: [Text]) -> Text {
+  lines.map(line => "<{speaker}> {line}\n").join("")
+}
+
+// The same, for text with no space to break at.
+fn word_said_by(speaker: Str, word: Str) -> Text {
+  said_by(speaker, word.bytes.chunks(60).map(line => line.utf8_lossy()))
+}
+
 test "talk reaches only the speaker's room, and needs a seat" with scenarios {
   with_server(() => {
     seat("creek", ["ann", "bob"])
@@ -909,18 +919,13 @@ test "talk is 1 to 200 plain characters, and nobody else reads any other" with s
   with_server(() => {
     seat("creek", ["ann", "bob"])
     longest = "x".repeat(200)
-    expect send("ann", "chat {longest}\n") == "<ann> {longest}\n"
-    expect receive("bob") == "<ann> {longest}\n"
+    expect send("ann", "chat {longest}\n") == word_said_by("ann", longest)
+    expect receive("bob") == word_said_by("ann", longest)
     refused: List<Text> = ["{longest}x", "   ", "olá", "a\tb", "a\rb", "a\u{1b}b"]
     for text in refused { expect send("ann", "chat {text}\n") == bad_chat }
     expect send("ann", "chatter\n") == "! That isn't a command. Type help for the list.\n"
     expect receive("bob") == ""
   })
-}
-
-// What a room reads when `speaker` says these lines.
-fn said_by(speaker: Str, lines: [Text]) -> Text {
-  lines.map(line => "<{speaker}> {line}\n").join("")
 }
 
 test "long talk comes in lines of at most 60 characters, each under the speaker's name"
@@ -1080,7 +1085,7 @@ test "a flood of talk can't cost a player who is slow to read their seat or thei
     creek = start_timed_season()
     TimedSeason { ann, bob, .. } = creek
     remark = "x".repeat(200)
-    heard = "<{ann}> {remark}\n"
+    heard = word_said_by(ann, remark)
 
     // This is more than bob's connection and outbox hold together.
     for _ in 0..10 {
@@ -1102,7 +1107,7 @@ test "players who keep up miss no talk, however much there is" with scenarios {
   with_server(() => {
     seat("creek", ["ann", "bob"])
     typed = List.filled_by(1000, i => "chat {i.zero_pad(200)}\n").join("")
-    expected = typed.replace("chat", "<ann>")
+    expected = List.filled_by(1000, i => word_said_by("ann", i.zero_pad(200))).join("")
     var heard = ""
     for lines in typed.lines().chunks(100) {
       _ = send("ann", lines.join("\n") + "\n")

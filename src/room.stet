@@ -9,6 +9,7 @@ import ./computer { is_best_move }
 import ./forest { Seed }
 import ./game { Game, Move, Phase, PlayerCount, Seat, is_default, is_legal, max_players }
 import ./season { Round }
+import ./speech { has_label_on_every_row, is_plain_lines }
 import ./story
 import ./water { Level }
 
@@ -148,21 +149,6 @@ spec fn is_carried_on(before: Room, after: Room, now: MonotonicTime) -> Bool {
     })
     and after.turn == turn_in(game)
     and after.deadline == if after.turn == before.turn { before.deadline } else { now + 2m }
-}
-
-spec fn is_one_plain_line(text: [u8]) -> Bool {
-  text.last() == '\n' and every at in 0..text.size - 1 { 32 <= text[at] <= 126 }
-}
-
-spec fn starts_line(text: [u8], at: Int) -> Bool { at == 0 or text.get(at - 1) == '\n' }
-
-// Whether each line of `text` begins with `label`, and fits in 79 columns.
-spec fn has_label_on_every_row(text: [u8], label: [u8]) -> Bool {
-  every at in 0..text.size {
-    if starts_line(text, at) {
-      text[at..].starts_with(label) and any end in at..=at + 79 { text.get(end) == '\n' }
-    }
-  }
 }
 
 pub fn Room.new() -> Room { Room {} }
@@ -449,10 +435,10 @@ pub fn Room.chat(self, client: ClientId, remark: Remark) -> List<Message> {
     @players.any(player => player.presence == :connected(message.to))
   }
 
-  // It's under the speaker's own name.
+  // Each of them gets the whole chat in one message.
   claim any speaker in @players {
     speaker.presence == :connected(client)
-      and every message in result { message.text == "<{speaker.name}> {remark}\n" }
+      and every message in result { message.text == speech.quote(speaker.name, remark) }
   }
 
   // A screen of 80 columns shows who spoke on every row.
@@ -461,11 +447,11 @@ pub fn Room.chat(self, client: ClientId, remark: Remark) -> List<Message> {
       and every message in result { has_label_on_every_row(message.text, "<{speaker.name}> ") }
   }
 
-  // Nothing in it can start another line, or write over that name.
-  claim every message in result { is_one_plain_line(message.text) }
+  // Nothing in it can write over that name, or run on into the next message.
+  claim every message in result { is_plain_lines(message.text) }
 
   var mail = List<Message>()
-  @announce("<{@players[@seat_of(client)].name}> {remark}\n", edit mail)
+  @announce(speech.quote(@players[@seat_of(client)].name, remark), edit mail)
   mail
 }
 

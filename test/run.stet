@@ -73,9 +73,10 @@ fn flood_with_talk(port: net.Port) {
   (name, remark) = (long_name("p", 0), "x".repeat(200))
   _ = ask(quiet, "join flood ann", "joins.")
   _ = ask(loud, "join flood {name}", "joins.")
+  heard = "<{name}> {remark[..60]}\n".repeat(3) + "<{name}> {remark[180..]}\n"
   for _ in 0..500 {
     reply = ask(loud, "chat {remark}\n".repeat(100) + "look", "Seated: ")
-    if reply.count("<{name}> {remark}\n") != 100 { panic("a speaker missed their own talk") }
+    if reply.count(heard) != 100 { panic("a speaker missed their own talk") }
   }
 
   _ = ask(loud, "chat {"x".repeat(10 << 20)}", "! Type chat")
