@@ -1,7 +1,6 @@
 # Notes
 
 ## Open questions
-- Should talk have a limit on its pace? Everyone connected is meant to read every line, but endless talk would then disconnect a slow reader, against rule 8. So a player who is far behind misses others' talk, and no speaker is limited. A flood can still bury a prompt.
 - Should a `chat` line over 256 bytes close the connection, as any other does? It's only refused, since talking too long shouldn't cost a seat. The limit counts padding, so a short text among hundreds of spaces is refused too.
 
 ## Rules that must always hold
@@ -21,6 +20,7 @@
 14. The computer never plays for a person who is connected and hasn't left, or who is within their two minutes.
 15. Talk is never a move. It changes nothing in the game, and neither lengthens nor shortens a turn.
 16. Talk reaches only the speaker's room. Every line of it begins with the speaker's own name and fits in 79 columns, so it can't pass for the server's words or another player's.
+17. If I read 1,000 bytes a second and answer each prompt at once, nobody's talk makes me run out of time.
 
 ## Other rules
 src/rules.txt has the rules as players read them. These are the rest.
@@ -51,6 +51,7 @@ src/rules.txt has the rules as players read them. These are the rest.
 - Names of rooms and players are 1 to 16 ASCII letters or digits, and capitals are lowered. `add` and `remove` refuse any other name as `join` does.
 - `rooms` lists the first 100 in alphabetical order, and counts the rest.
 - `chat` drops spaces, tabs and carriage returns at either end of its text. What remains has to be 1 to 200 characters from the space to `~`, which is checked before the speaker's seat is.
+- Only a chat that's passed on counts among a seat's five in 15 seconds, and bad text and having no seat are refused first. Neither rejoining nor a new season resets the count.
 - While more than 60 characters of a chat remain, it's broken at the last space among the first 61, and all the spaces there are dropped. If there's none, it's broken after 60. Its lines arrive together.
 - A player misses others' talk, a whole chat at a time, if it would leave over 32 KB waiting to reach them. Nobody is told. They still get all other news, and their own talk.
 - A connection is closed after a line over 256 bytes, a minute of not reading, or 64 KB of output that's waiting to be sent. But a `chat` line over 256 bytes is only refused, as bad text is.

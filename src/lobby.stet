@@ -5,7 +5,7 @@ import random
 import shared_state { SharedState, Table, Tx, Visitor }
 import tasks
 import ./command { Name, Remark, Request }
-import ./room { ClientId, Message, Refusal, Room }
+import ./room { ClientId, Message, Refusal, Room, differs_only_in_talk }
 
 // A client that falls further behind than this is disconnected.
 pub const max_outbox_size = 64 << 10
@@ -142,9 +142,15 @@ pub fn Lobby.ask_room(edit self, edit tx: Tx, id: ClientId, request: Request) {
 
 pub fn Lobby.chat(edit self, edit tx: Tx, id: ClientId, remark: Remark) {
   // Talk changes no game, seat or deadline.
-  claim identical(@rooms, old @rooms)
+  claim every name: Text {
+    match ((old @rooms).get(name), @rooms.get(name)) {
+      (some(before), some(after)) => differs_only_in_talk(before, after)
+      (none, none) => true
+      else => false
+    }
+  }
 
-  mail = @rooms.at(@room_of(id)).chat(id, remark)
+  mail = @rooms.at_to_edit(@room_of(id)).chat(id, remark, Clock.monotonic())
   for message in mail {
     Message { to, text } = message
     if to == id { @tell(edit tx, to, text) } else { @pass_on_talk(edit tx, to, text) }

@@ -37,6 +37,7 @@ test "others' talk fills at most half of an outbox, and one player's backlog cos
   for _ in 0..600 {
     state.chat(edit tx, bob, remark)
     for id in [bob, cy] { expect state.take_outbox(id).text == heard }
+    _ = tasks.sleep(3s)
   }
 
   state.chat(edit tx, ann, "Hush!")

@@ -974,6 +974,7 @@ test "talk that's too long for a line is only refused, and its end isn't a comma
       line = "chat x".pad_end(size - 4) + "quit"
       expect send("ann", "{line}{ending}chat Oops.\n") == "{bad_chat}<ann> Oops.\n"
       expect receive("bob") == "<ann> Oops.\n"
+      wait(3s)
     }
 
     expect send("ann", "{" ".repeat(300)}\nchat Hi.\n") == "That line is too long. Goodbye.\n"
@@ -1085,39 +1086,46 @@ test "when players talk at once, all read the same whole lines in the same order
 test "a flood of talk can't cost a player who is slow to read their seat or their turn"
     with scenarios {
   with_server(() => {
-    creek = start_timed_season()
-    TimedSeason { ann, bob, .. } = creek
+    speakers: List<Str> = ["ann", "cy", "di"]
+    seat("creek", speakers + ["bob"])
     remark = "x".repeat(200)
-    heard = word_said_by(ann, remark)
 
     // This is more than bob's connection and outbox hold together.
-    for _ in 0..10 {
-      expect send(ann, "chat {remark}\n".repeat(100)) == heard.repeat(100)
+    for _ in 0..67 {
+      for speaker in speakers {
+        expect send(speaker, "chat {remark}\n".repeat(5))
+          .ends_with(word_said_by(speaker, remark).repeat(5))
+      }
+
+      wait(15s)
     }
 
-    _ = send(ann, "take 1\n")
+    for speaker in ["cy", "di"] { _ = send(speaker, "quit\n") }
     wait(100s)
-    expect receive(ann) == ""
-    news = receive(bob).replace(heard, "")
-    expect news.starts_with("{ann} takes swim ") and news.ends_with("> Draft a card: take NUMBER\n")
+    expect receive("ann").ends_with("cy leaves.\ndi leaves.\n")
+    _ = send("ann", "start 7\ntake 1\n")
+    var news = receive("bob")
+    for speaker in speakers { news = news.replace(word_said_by(speaker, remark), "") }
+    expect news.starts_with("cy leaves.\ndi leaves.\n\n== Round 1 of 7")
+    expect news.ends_with("> Draft a card: take NUMBER\n")
 
-    _ = send(ann, "chat Sorry.\n")
-    expect send(bob, "take 2\n").starts_with("<{ann}> Sorry.\n{bob} takes river ")
+    _ = send("ann", "chat Sorry.\n")
+    expect send("bob", "take 2\n").starts_with("<ann> Sorry.\nbob takes river ")
   })
 }
 
 test "players who keep up miss no talk, however much there is" with scenarios {
   with_server(() => {
     seat("creek", ["ann", "bob"])
-    typed = List.filled_by(1000, i => "chat {i.zero_pad(200)}\n").join("")
-    expected = List.filled_by(1000, i => word_said_by("ann", i.zero_pad(200))).join("")
+    remarks = List.filled_by(1000, i => i.zero_pad(200))
     var heard = ""
-    for lines in typed.lines().chunks(100) {
-      _ = send("ann", lines.join("\n") + "\n")
-      heard.add(receive("bob"))
+    for five in remarks.chunks(5) {
+      _ = send("ann", chats(five))
+      heard.add(send("bob", "\n"))  // Without the blank line, he'd be silent for too long.
+      wait(15s)
     }
 
-    expect heard == expected
+    expect heard == remarks.map(remark => word_said_by("ann", remark)).join("")
   })
 }
 

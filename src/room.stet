@@ -20,6 +20,10 @@ const time_to_come_back = 2m
 // A room counts its joins, but each seat counts its own rejoins, so nobody can use up another's.
 const arrival_limit = WindowLimit { n: 20, per: 1m }
 
+// A prompt waits behind all the talk before it. Four seats at this pace send under 450 bytes a
+// second.
+const chat_limit = WindowLimit { n: 5, per: 15s }
+
 // Identifies one connection, and is never used again.
 pub type ClientId = Int
 
@@ -34,6 +38,7 @@ pub table Refusal  | advice: Str {
   no_such_computer | "No computer dolphin in this room has that name."
   too_many_joins   | "Too many have come and gone in that room. Try again in a minute."
   too_many_rejoins | "You've rejoined too often. Try again in a minute."
+  too_many_chats   | "You're talking too fast. Wait a few seconds."
   too_few_players  | "A season needs at least two players."
   under_way        | "A season is already under way in that room."
   not_started      | "No season is under way. Type start to begin one."
@@ -43,7 +48,13 @@ pub table Refusal  | advice: Str {
 type Presence = connected(ClientId) | cut_off(until: MonotonicTime) | left | computer
 
 // Whoever knows the secret `code` can take the seat. A computer dolphin has none.
-data Player { name: Name, presence: Presence, code: Text?, rejoins: Window = Window() }
+data Player {
+  name: Name,
+  presence: Presence,
+  code: Text?,
+  rejoins: Window = Window(),
+  chats: Window = Window(),
+}
 
 fn Player.client(self) -> ClientId? {
   if @presence is :connected(client) { client } else { none }
@@ -149,6 +160,15 @@ spec fn is_carried_on(before: Room, after: Room, now: MonotonicTime) -> Bool {
     })
     and after.turn == turn_in(game)
     and after.deadline == if after.turn == before.turn { before.deadline } else { now + 2m }
+}
+
+// Whether the game, the seats and the deadline are the same, and all else but the counts of chats.
+pub spec fn differs_only_in_talk(before: Room, after: Room) -> Bool {
+  identical(after, Room { ..before, players: after.players })
+    and after.players.size == before.players.size
+    and every seat, player in after.players {
+      player == Player { ..before.players[seat], chats: player.chats }
+    }
 }
 
 pub fn Room.new() -> Room { Room {} }
@@ -425,33 +445,47 @@ pub fn Room.preview(self, level: Level) -> Text {
   "With the river at level {level}:\n{chart.at_level(game, level)}"
 }
 
-pub fn Room.chat(self, client: ClientId, remark: Remark) -> List<Message> {
+pub fn Room.chat(edit self, client: ClientId, remark: Remark, now: MonotonicTime) -> List<Message> {
+  claim differs_only_in_talk(old self, self)
+
   // Talk goes to everyone who is connected in this room, and to nobody else.
-  claim every player in @players {
-    if player.presence is :connected(to) { result.any(message => message.to == to) }
+  claim if succeeds {
+    every player in @players {
+      if player.presence is :connected(to) { result.any(message => message.to == to) }
+    }
   }
 
-  claim every message in result {
-    @players.any(player => player.presence == :connected(message.to))
+  claim if succeeds {
+    every message in result {
+      @players.any(player => player.presence == :connected(message.to))
+    }
   }
 
   // Each of them gets the whole chat in one message.
-  claim any speaker in @players {
-    speaker.presence == :connected(client)
-      and every message in result { message.text == speech.quote(speaker.name, remark) }
+  claim if succeeds {
+    any speaker in @players {
+      speaker.presence == :connected(client)
+        and every message in result { message.text == speech.quote(speaker.name, remark) }
+    }
   }
 
   // A screen of 80 columns shows who spoke on every row.
-  claim any speaker in @players {
-    speaker.presence == :connected(client)
-      and every message in result { has_label_on_every_row(message.text, "<{speaker.name}> ") }
+  claim if succeeds {
+    any speaker in @players {
+      speaker.presence == :connected(client)
+        and every message in result { has_label_on_every_row(message.text, "<{speaker.name}> ") }
+    }
   }
 
   // Nothing in it can write over that name, or run on into the next message.
-  claim every message in result { is_plain_lines(message.text) }
+  claim if succeeds {
+    every message in result { is_plain_lines(message.text) }
+  }
 
+  seat = @seat_of(client)
+  if @players[seat].chats.try_take(chat_limit, now) is :wait(_) { fail Refusal.too_many_chats }
   var mail = List<Message>()
-  @announce(speech.quote(@players[@seat_of(client)].name, remark), edit mail)
+  @announce(speech.quote(@players[seat].name, remark), edit mail)
   mail
 }
 

@@ -59,6 +59,27 @@ test "a room takes 20 joins in any minute, and each seat 20 rejoins of its own" 
   expect room.rejoin(30, "bob's", start + 1m, edit mail) == 29
 }
 
+// Chats come up to this many seconds apart, so that some are just 15 seconds after others.
+type Pause = Int where 0 <= it <= 5
+
+test "a chat is refused exactly when its seat has had five passed on in the last 15 seconds" (
+  pauses: List<Pause>,
+) {
+  var now = Clock.monotonic(), passed_on = List<(ClientId, MonotonicTime)>()
+  var room = started_room(now)
+  for i, pause in pauses + pauses + pauses + pauses {
+    now += Duration.from_seconds(pause)
+    for speaker in [0, i % 3] {
+      if passed_on.count(((who, time)) => who == speaker and now - time < 15s) == 5 {
+        expect room.chat(speaker, "Hi.", now) fails Refusal.too_many_chats
+      } else {
+        expect room.chat(speaker, "Hi.", now).size == 3
+        passed_on.push((speaker, now))
+      }
+    }
+  }
+}
+
 test "a player who is cut off every three seconds always gets their seat back" {
   var now = Clock.monotonic()
   var room = started_room(now), mail = List<Message>()

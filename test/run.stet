@@ -67,23 +67,33 @@ fn abandon_season(port: net.Port, room: Str) -> List<Text> {
   rejoin_lines
 }
 
-// One player says far more than a socket holds, while the other reads nothing.
+// One player tries to say far more than a socket holds, while the other reads nothing.
 fn flood_with_talk(port: net.Port) {
   (quiet, loud) = (net.connect("127.0.0.1", port), net.connect("127.0.0.1", port))
   (name, remark) = (long_name("p", 0), "x".repeat(200))
   _ = ask(quiet, "join flood ann", "joins.")
   _ = ask(loud, "join flood {name}", "joins.")
   heard = "<{name}> {remark[..60]}\n".repeat(3) + "<{name}> {remark[180..]}\n"
+  start = Clock.monotonic()
+  var passed_on = 0
   for _ in 0..500 {
     reply = ask(loud, "chat {remark}\n".repeat(100) + "look", "Seated: ")
-    if reply.count(heard) != 100 { panic("a speaker missed their own talk") }
+    passed_on += reply.count(heard)
+    if reply.count(heard) + reply.count("! You're talking too fast.") != 100 {
+      panic("a chat was neither passed on nor refused")
+    }
   }
 
+  most = 5 * (1 + (Clock.monotonic() - start).seconds() / 15)
+  if not (5 <= passed_on <= most) { panic("{passed_on} chats were passed on") }
+
   _ = ask(loud, "chat {"x".repeat(10 << 20)}", "! Type chat")
-  _ = ask(quiet, "chat Hush!", "<ann> Hush!\n")
+  if ask(quiet, "chat Hush!", "<ann> Hush!\n").count(heard) != passed_on {
+    panic("a listener missed some talk")
+  }
+
   _ = ask(quiet, "look", "Seated: ")
-  _ = ask(loud, "chat Sorry.", "Sorry.")
-  _ = ask(quiet, "", "<{name}> Sorry.\n")
+  _ = ask(loud, "", "<ann> Hush!\n")
 }
 
 fn main() {
