@@ -13,6 +13,7 @@ type Act =
   | chat
   | quit
   | reconnect
+  | change_connection
 
 fn connect() -> ClientId { shared_state.change(Shared, (state, _) => state.connect()) }
 
@@ -43,6 +44,14 @@ fn Others.act(edit self, who: Other, act: Act) {
       :chat => run(id, :chat(longest_chat))
       :quit => run(id, :quit)
       :reconnect => disconnect(replace(edit @ids[who], connect()))
+      :change_connection => {
+        @ids[who] = connect()
+        run(@ids[who], :rejoin("creek", @codes[who])) catch _ {
+          return disconnect(replace(edit @ids[who], id))
+        }
+
+        disconnect(id)
+      }
     }
   } catch _ {}  // A refusal goes to the sender alone.
 
@@ -100,4 +109,15 @@ test "whatever anyone says, a player who reads 1,000 bytes a second is never 100
   acts: List<(Other, Act)>,
 ) with Shared = lobby.new() {
   expect_reader_keeps_up(acts + [(0, :chat), (1, :chat), (2, :chat)], minutes: 5)
+}
+
+// A new seat has five chats and 20 rejoins of its own, and a room takes 20 joins a minute.
+test "taking seat after seat to talk doesn't leave a slow reader far behind"
+    with Shared = lobby.new() {
+  set_time_limit(120s)
+  var acts = List<(Other, Act)>()
+  for who in 0..3 { acts += List.filled(5, (who, :chat)) }
+  acts += List.filled(20, (0, :change_connection))
+  acts += [(0, :leave), (0, :join)]
+  expect_reader_keeps_up(acts, minutes: 30)
 }
