@@ -1,6 +1,7 @@
 # Notes
 
 ## Open questions
+- Should someone who leaves and joins again get five fresh chats? They do, as it's a new seat. But minutes of that, with the news of their coming and going, would break rule 17. So a room's seats that are under 15 seconds old also share 200 chats in any five minutes, a limit that no ticket gives.
 - Should a `chat` line over 256 bytes close the connection, as any other does? It's only refused, since talking too long shouldn't cost a seat. The limit counts padding, so a short text among hundreds of spaces is refused too.
 
 ## Rules that must always hold
@@ -52,6 +53,7 @@ src/rules.txt has the rules as players read them. These are the rest.
 - `rooms` lists the first 100 in alphabetical order, and counts the rest.
 - `chat` drops spaces, tabs and carriage returns at either end of its text. What remains has to be 1 to 200 characters from the space to `~`, which is checked before the speaker's seat is.
 - Only a chat that's passed on counts among a seat's five in 15 seconds, and bad text and having no seat are refused first. Neither rejoining nor a new season resets the count.
+- Once a room has passed on 200 chats in five minutes from seats that were under 15 seconds old, another such chat is refused as too fast. Older seats keep their five.
 - While more than 60 characters of a chat remain, it's broken at the last space among the first 61, and all the spaces there are dropped. If there's none, it's broken after 60. Its lines arrive together.
 - A player misses others' talk, a whole chat at a time, if it would leave over 32 KB waiting to reach them. Nobody is told. They still get all other news, and their own talk.
 - A connection is closed after a line over 256 bytes, a minute of not reading, or 64 KB of output that's waiting to be sent. But a `chat` line over 256 bytes is only refused, as bad text is.

@@ -24,6 +24,11 @@ const arrival_limit = WindowLimit { n: 20, per: 1m }
 // second.
 const chat_limit = WindowLimit { n: 5, per: 15s }
 
+// Each new seat brings five more chats, so leaving and joining would get around that pace. Seats
+// that are under 15 seconds old share this limit too. It keeps talk, and all the news of coming and
+// going, under 1,000 bytes a second.
+const newcomers_chat_limit = WindowLimit { n: 200, per: 5m, exact: 200 }
+
 // Identifies one connection, and is never used again.
 pub type ClientId = Int
 
@@ -52,6 +57,7 @@ data Player {
   name: Name,
   presence: Presence,
   code: Text?,
+  joined_at: MonotonicTime,
   rejoins: Window = Window(),
   chats: Window = Window(),
 }
@@ -88,6 +94,7 @@ pub type Room {
   turn: Turn? = none,               // the last one that the players were prompted for
   deadline: MonotonicTime? = none,  // when that turn runs out
   joins: Window = Window(),
+  newcomers_chats: Window = Window(),
 }
 
 spec fn has_left(players: [Player], seat: Int) -> Bool {
@@ -164,7 +171,11 @@ spec fn is_carried_on(before: Room, after: Room, now: MonotonicTime) -> Bool {
 
 // Whether the game, the seats and the deadline are the same, and all else but the counts of chats.
 pub spec fn differs_only_in_talk(before: Room, after: Room) -> Bool {
-  identical(after, Room { ..before, players: after.players })
+  identical(after, Room {
+    ..before,
+    players: after.players,
+    newcomers_chats: after.newcomers_chats,
+  })
     and after.players.size == before.players.size
     and every seat, player in after.players {
       player == Player { ..before.players[seat], chats: player.chats }
@@ -199,13 +210,13 @@ pub fn Room.join(
 ) {
   claim keeps_seats(old @players, self, leaver: none)
 
-  @admit(Player { name, presence: :connected(client), code }, now, edit mail)
+  @admit(Player { name, presence: :connected(client), code, joined_at: now }, now, edit mail)
 }
 
 pub fn Room.add_computer(edit self, name: Name, now: MonotonicTime, edit mail: List<Message>) {
   claim keeps_seats(old @players, self, leaver: none)
 
-  @admit(Player { name, presence: :computer, code: none }, now, edit mail)
+  @admit(Player { name, presence: :computer, code: none, joined_at: now }, now, edit mail)
 }
 
 pub fn Room.remove_computer(edit self, name: Name, edit mail: List<Message>) {
@@ -483,7 +494,7 @@ pub fn Room.chat(edit self, client: ClientId, remark: Remark, now: MonotonicTime
   }
 
   seat = @seat_of(client)
-  if @players[seat].chats.try_take(chat_limit, now) is :wait(_) { fail Refusal.too_many_chats }
+  @count_chat(seat, now)
   var mail = List<Message>()
   @announce(speech.quote(@players[seat].name, remark), edit mail)
   mail
@@ -499,6 +510,19 @@ fn Room.admit(edit self, take newcomer: Player, now: MonotonicTime, edit mail: L
   if @joins.try_take(arrival_limit, now) is :wait(_) { fail Refusal.too_many_joins }
   @players.push(newcomer)
   @announce("{name} joins. {@seating()}", edit mail)
+}
+
+// Counts a chat against each limit that applies to it, or else refuses it and counts it in none.
+fn Room.count_chat(edit self, seat: Seat, now: MonotonicTime) {
+  claim differs_only_in_talk(old self, self)
+
+  is_newcomer = now - @players[seat].joined_at < chat_limit.per
+  if is_newcomer and @newcomers_chats.remaining(newcomers_chat_limit, now) == 0 {
+    fail Refusal.too_many_chats
+  }
+
+  if @players[seat].chats.try_take(chat_limit, now) is :wait(_) { fail Refusal.too_many_chats }
+  if is_newcomer { _ = @newcomers_chats.try_take(newcomers_chat_limit, now) }
 }
 
 fn Room.mark_as_left(edit self, seat: Seat, edit mail: List<Message>) {

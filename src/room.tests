@@ -80,6 +80,31 @@ test "a chat is refused exactly when its seat has had five passed on in the last
   }
 }
 
+test "new seats share 200 chats in any five minutes, which costs an older seat none" {
+  start = Clock.monotonic()
+  var room = Room(), mail = List<Message>()
+  room.join(0, "ann", "ann's", start - 1m, edit mail)
+  for i in 0..40 {
+    now = start + 3s * i
+    room.join(1, "bob", "bob's", now, edit mail)
+    for _ in 0..5 { expect room.chat(1, "Hi.", now).size == 2 }
+    expect room.chat(1, "Hi.", now) fails Refusal.too_many_chats
+    room.leave(1, now, edit mail)
+  }
+
+  room.join(2, "cy", "cy's", start + 2m, edit mail)
+  for _ in 0..5 {
+    expect room.chat(2, "Hi.", start + 134s) fails Refusal.too_many_chats
+    expect room.chat(0, "Hi.", start + 134s).size == 2
+  }
+
+  for _ in 0..5 { expect room.chat(2, "Hi.", start + 135s).size == 2 }
+
+  room.join(3, "di", "di's", start + 299s, edit mail)
+  expect room.chat(3, "Hi.", start + 299s) fails Refusal.too_many_chats
+  expect room.chat(3, "Hi.", start + 5m).size == 3
+}
+
 test "a player who is cut off every three seconds always gets their seat back" {
   var now = Clock.monotonic()
   var room = started_room(now), mail = List<Message>()
