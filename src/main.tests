@@ -762,6 +762,65 @@ test "a season's end gives up a cut-off player's seat, and a room with nobody co
   })
 }
 
+const no_such_seat = "! No seat in that room has that code. Between seasons, type: join ROOM NAME\n"
+
+// The end of a season as a player read it, from its heading to who won.
+fn ending_in(news: Str) -> Text {
+  heading = "== The season is over ==\n"
+  scores = (news.cut_text(heading).1 else panic("no season ended")).cut_text("Seated: ").0
+  expect scores.ends_with(" wins!\n") or scores.ends_with(" share the win!\n")
+  "{heading}{scores}"
+}
+
+// The reply to a line that's sent on a new connection.
+fn ask_as_stranger(line: Str) -> Text {
+  _ = receive("stranger")
+  reply = send("stranger", "{line}\n")
+  close("stranger")
+  reply
+}
+
+test "a player who is cut off as a season ends is told who won, until the next one ends"
+    with scenarios {
+  with_server(() => {
+    creek = start_timed_season()
+    (bob, ann) = reach_last_say()
+    close(ann)
+    ending = ending_in(send(bob, "river 0\n"))
+    _ = receive(ann)
+    for _ in 0..2 { expect creek.rejoin(ann) == ending + no_such_seat }
+    expect send(ann, "rejoin creek {"0".repeat(32)}\n") == no_such_seat
+    expect send(ann, "look\n") == "! Take a seat first: join ROOM NAME\n"
+    expect receive(bob) == ""
+
+    expect send(ann, "join creek {ann}\n").contains("{ann} joins. Seated: {bob}, {ann}.")
+    expect creek.rejoin(ann) == "! You already have a seat.\n"
+    _ = send(ann, "start\n")
+    expect ask_as_stranger(creek.rejoin_lines[ann]) == ending + no_such_seat
+    _ = play_out([ann, bob])
+    expect ask_as_stranger(creek.rejoin_lines[ann]) == no_such_seat
+  })
+}
+
+test "an ending keeps no room alive, and isn't for someone who lost their seat after it"
+    with scenarios {
+  with_server(() => {
+    creek = start_timed_season()
+    (bob, ann) = reach_last_say()
+    close(ann)
+    _ = send(bob, "river 0\n")
+    seat("creek", ["cy"])
+    close(bob)
+    expect ask_as_stranger(creek.rejoin_lines[bob]) == no_such_seat
+
+    _ = send("cy", "leave\n")
+    expect ask_as_stranger("rooms").starts_with("No room has a free seat.")
+    expect ask_as_stranger(creek.rejoin_lines[ann]) == no_such_seat
+    seat("creek", ["cy"])
+    expect ask_as_stranger(creek.rejoin_lines[ann]) == no_such_seat
+  })
+}
+
 test "a player who keeps being cut off and coming back can't stop the season" with scenarios {
   with_server(() => {
     creek = start_timed_season()
