@@ -821,6 +821,55 @@ test "an ending keeps no room alive, and isn't for someone who lost their seat a
   })
 }
 
+type Absence = stays | leaves | quits | is_cut_off | comes_back
+
+// A season takes about this many passes, in each of which every player reads or moves.
+type Pass = Int where 0 <= it < 100
+
+test "however and whenever players go, each of them can read how the season ended" (
+  absences: [(Absence, Pass); 3],
+) with scenarios {
+  with_server(() => {
+    names: List<Text> = ["bob", "cy", "di", "ann"]
+    codes = names.map(name => rejoin_line(send(name, "join creek {name}\n")))
+    var heard = List<Text>.filled(4, ""), unanswered = List<Text>.filled(4, "")
+    var is_away = [false; 4], pass = 0
+    unanswered[3] = send("ann", "start 7\n")
+    while not heard[3].contains("The season is over") {
+      expect pass < 300
+      for i, name in names {
+        if is_away[i] { continue }
+        unanswered[i] = send(name, answer(unanswered[i]) else "")
+        heard[i].add(unanswered[i])
+      }
+
+      if unanswered.all(news => news.is_empty()) { wait(1m) }
+      for i, (absence, at) in absences {
+        if at != pass or absence is :stays { continue }
+        match absence {
+          :leaves => heard[i].add(send(names[i], "leave\n"))
+          :quits => heard[i].add(send(names[i], "quit\n"))
+          else => heard[i].add(receive(names[i]))
+        }
+
+        close(names[i])
+        is_away[i] = absence is not :comes_back
+        unanswered[i] = if is_away[i] { "" } else { send(names[i], "{codes[i]}\n") }
+        heard[i].add(unanswered[i])
+      }
+
+      pass += 1
+    }
+
+    ending = ending_in(heard[3])
+    for i in 0..3 {
+      if not is_away[i] { heard[i].add(receive(names[i])) }
+      if heard[i].contains(ending) { continue }
+      expect ask_as_stranger(codes[i]) == ending + no_such_seat
+    }
+  })
+}
+
 test "a player who keeps being cut off and coming back can't stop the season" with scenarios {
   with_server(() => {
     creek = start_timed_season()
