@@ -44,6 +44,7 @@ src/rules.txt has the rules as players read them. These are the rest.
 - For two minutes a room treats a cut-off player as there and silent: it waits for their turns, which can run out. Rejoining ends the wait, and being cut off again starts a new one.
 - When the two minutes pass, the player leaves, up to a second late. If their turn runs out in the same second, either may come first.
 - A rejoin code works until the seat is given up: at once on leaving between seasons, and otherwise when the season ends with its player gone or cut off. It also takes the seat from a connection that's still open.
+- If a seat went as a season ended, its code gets that ending, from `== The season is over ==` to who won, and then the usual refusal. That lasts until the room ends or finishes another season, and keeps no room alive.
 - Nobody can join a season that's under way, and anyone seated can start one.
 - A room and its season last while any person is connected or within their two minutes, and the clock runs even with nobody connected. A room with nobody connected ends with its season.
 - The server keeps at most 1,000 rooms with nobody connected. A room that would be one more ends at once.

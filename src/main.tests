@@ -4,6 +4,7 @@ import tasks
 import server/scenarios { checkpoint, close, send_sigterm, wait, write_bytes, write_bytes_until }
 
 const lone_advice = "Wait for a friend, or play the computer: add NAME"
+const no_such_seat = "! No seat in that room has that code. Between seasons, type: join ROOM NAME\n"
 
 fn with_server(scenario: fn()) {
   scenarios.run(main, settings: ["--listen", "127.0.0.1:8090"], scenario)
@@ -352,7 +353,7 @@ test "only a player's own code gets their seat back" with scenarios {
     close("ann")
     _ = receive("eve")
     for guess in ["rejoin creek {"0".repeat(32)}", rejoin.replace("creek", "lake")] {
-      expect send("eve", "{guess}\n") == "! No seat in that room has that code.\n"
+      expect send("eve", "{guess}\n") == no_such_seat
     }
 
     expect send("bob", "{rejoin}\n").ends_with("! You already have a seat.\n")
@@ -473,15 +474,16 @@ test "players who answer each prompt in time make all of their own moves" (
 test "a code stops working once its seat is given up" with scenarios {
   with_server(() => {
     seat("creek", ["bob"])
-    refused = "! No seat in that room has that code.\n"
     between_seasons = rejoin_line(send("ann", "join creek ann\nleave\n"))
-    expect send("ann", "{between_seasons}\n") == refused
+    expect send("ann", "{between_seasons}\n") == no_such_seat
 
     in_season = rejoin_line(send("ann", "join creek ann\nstart 7\nleave\n"))
     expect in_season != between_seasons
-    expect send("ann", "{between_seasons}\n") == refused
-    expect play_out(["bob"]).contains("ann wins!\n")
-    expect send("ann", "{in_season}\n") == refused
+    expect send("ann", "{between_seasons}\n") == no_such_seat
+    log = play_out(["bob"])
+    expect log.contains("ann wins!\n")
+    expect send("ann", "{in_season}\n") == ending_in(log) + no_such_seat
+    expect send("ann", "{between_seasons}\n") == no_such_seat
   })
 }
 
@@ -663,9 +665,7 @@ test "a room that nobody comes back to ends" with scenarios {
     creek.wait_until(10s)
     for player in players { close(player) }
     creek.wait_until(135s)
-    for player in players {
-      expect creek.rejoin(player).ends_with("! No seat in that room has that code.\n")
-    }
+    for player in players { expect creek.rejoin(player).ends_with(no_such_seat) }
 
     expect send("cy", "join creek cy\n").ends_with("cy joins. Seated: cy. {lone_advice}\n")
   })
@@ -750,7 +750,9 @@ test "a season's end gives up a cut-off player's seat, and a room with nobody co
     close(sayer)
     if is_other_cut_off { close(other) }
     wait(62s)
-    expect creek.rejoin(sayer).ends_with("! No seat in that room has that code.\n")
+    reply = creek.rejoin(sayer)
+    expect reply.ends_with(no_such_seat)
+    expect reply.contains("The season is over") == not is_other_cut_off
     if is_other_cut_off {
       expect send(sayer, "rooms\n").starts_with("No room has a free seat.")
       expect send("cy", "join creek cy\n").contains("Seated: cy.")
@@ -761,8 +763,6 @@ test "a season's end gives up a cut-off player's seat, and a room with nobody co
     }
   })
 }
-
-const no_such_seat = "! No seat in that room has that code. Between seasons, type: join ROOM NAME\n"
 
 // The end of a season as a player read it, from its heading to who won.
 fn ending_in(news: Str) -> Text {
@@ -799,6 +799,15 @@ test "a player who is cut off as a season ends is told who won, until the next o
     expect ask_as_stranger(creek.rejoin_lines[ann]) == ending + no_such_seat
     _ = play_out([ann, bob])
     expect ask_as_stranger(creek.rejoin_lines[ann]) == no_such_seat
+  })
+}
+
+test "a player whose leaving ends the season is told who won" with scenarios {
+  with_server(() => {
+    creek = start_timed_season()
+    (sayer, other) = reach_last_say()
+    expect send(sayer, "leave\n") == "You leave the room.\n"
+    expect creek.rejoin(sayer) == ending_in(receive(other)) + no_such_seat
   })
 }
 
@@ -980,7 +989,7 @@ test "a computer dolphin doesn't keep a room going" with scenarios {
     rejoin = rejoin_line(send("ann", "join creek ann\nadd flip\n{lines}"))
     close("ann")
     wait(away)
-    expect send("ann", "{rejoin}\n").ends_with("! No seat in that room has that code.\n")
+    expect send("ann", "{rejoin}\n").ends_with(no_such_seat)
     expect send("cy", "join creek cy\n").contains("Seated: cy.")
   })
 }

@@ -39,7 +39,7 @@ pub table Refusal  | advice: Str {
   not_seated       | "Take a seat first: join ROOM NAME"
   room_full        | "That room is full."
   name_taken       | "Someone in that room has that name."
-  no_such_seat     | "No seat in that room has that code."
+  no_such_seat     | "No seat in that room has that code. Between seasons, type: join ROOM NAME"
   no_such_computer | "No computer dolphin in this room has that name."
   too_many_joins   | "Too many have come and gone in that room. Try again in a minute."
   too_many_rejoins | "You've rejoined too often. Try again in a minute."
@@ -48,6 +48,9 @@ pub table Refusal  | advice: Str {
   under_way        | "A season is already under way in that room."
   not_started      | "No season is under way. Type start to begin one."
 }
+
+// Refuses a code whose seat went as the last season ended, with the ending that its player missed.
+pub data SeatGone { ending: Text }
 
 // The dolphin of a player who has left stays until the season is over.
 type Presence = connected(ClientId) | cut_off(until: MonotonicTime) | left | computer
@@ -80,6 +83,9 @@ fn Player.is_wait_over(self, now: MonotonicTime) -> Bool {
   @presence is :cut_off(until) and now >= until
 }
 
+// How a season ended, and who lost their seat without being told.
+data Ending { text: Text, missed_by: List<Player> }
+
 // Tells one turn from the next. All of a round's says are one turn, which is no single seat's.
 data Turn { round: Round, phase: Phase, seat: Seat? }
 
@@ -95,6 +101,7 @@ pub type Room {
   deadline: MonotonicTime? = none,  // when that turn runs out
   joins: Window = Window(),
   newcomers_chats: Window = Window(),
+  last_ending: Ending? = none,
 }
 
 spec fn has_left(players: [Player], seat: Int) -> Bool {
@@ -255,7 +262,14 @@ pub fn Room.rejoin(
     @players.any(player => player.code == code and player.presence == :connected(client))
   }
 
-  seat = @players.find_where(player => player.has_code(code)) else fail Refusal.no_such_seat
+  seat = @players.find_where(player => player.has_code(code)) else {
+    if @last_ending is some(ending) and ending.missed_by.any(player => player.has_code(code)) {
+      fail SeatGone { ending: ending.text }
+    }
+
+    fail Refusal.no_such_seat
+  }
+
   if @players[seat].rejoins.try_take(arrival_limit, now) is :wait(_) {
     fail Refusal.too_many_rejoins
   }
@@ -600,6 +614,11 @@ fn Room.carry_on(edit self, now: MonotonicTime, edit mail: List<Message>) {
 }
 
 fn Room.end_season(edit self, edit mail: List<Message>) {
+  @last_ending = Ending {
+    text: story.event(:season_ended, @running(), @names()).trim_start(),
+    missed_by: @players.filter(player => player.presence is :cut_off(_) | :left),
+  }
+
   @game = none
   @turn = none
   @deadline = none

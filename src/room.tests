@@ -283,6 +283,7 @@ fn Room.take_step(edit self, step: Meanwhile, is_here: Bool, now: MonotonicTime)
       text: match refusal {
         Refusal(reason) => reason.advice
         game.Illegal(reason) => reason.advice
+        SeatGone(gone) => gone.ending
       },
     })
   }

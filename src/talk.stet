@@ -7,7 +7,7 @@ import server/listener
 import ./command { Command }
 import ./game { Illegal }
 import ./lobby { Outbox, Shared }
-import ./room { ClientId, Refusal }
+import ./room { ClientId, Refusal, SeatGone }
 
 const max_line_size = 256
 const greeting = "Welcome to The Flooded Forest. Type rules, help, or join ROOM NAME.\n"
@@ -49,10 +49,14 @@ pub fn handle_connection(edit connection: listener.Connection) {
     }
 
     run(visit.id, parsed) catch e {
-      refuse(visit.id, match e {
-        Refusal(reason) => reason.advice
-        Illegal(reason) => reason.advice
-      })
+      match e {
+        Refusal(reason) => refuse(visit.id, reason.advice)
+        Illegal(reason) => refuse(visit.id, reason.advice)
+        SeatGone(gone) => {
+          tell(visit.id, gone.ending)
+          refuse(visit.id, Refusal.no_such_seat.advice)
+        }
+      }
     }
 
     if parsed is :quit { return connection.send("Goodbye.\n") }
