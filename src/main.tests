@@ -1327,3 +1327,17 @@ test "neither a new season nor rejoining resets the count of chats, and other co
     expect send("ann", "take 2\n").starts_with("ann takes river ")
   })
 }
+
+const leaving_rule = "If you leave, the computer plays your dolphin until you rejoin."
+const last_to_leave_rule = "But a season ends as soon as every person in it has left."
+
+test "the rules warn a lone player that leaving ends the season" with scenarios {
+  with_server(() => {
+    rules = ask_as_stranger("rules")
+    expect rules.replace("\n", " ").contains("{leaving_rule} {last_to_leave_rule}")
+    expect rules.lines().all(line => line.size <= 78)
+
+    rejoin = rejoin_line(send("ann", "join creek ann\nadd flip\nstart 7\nleave\n"))
+    expect send("ann", "{rejoin}\n") == no_such_seat
+  })
+}
