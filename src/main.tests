@@ -1341,3 +1341,25 @@ test "the rules warn a lone player that leaving ends the season" with scenarios 
     expect send("ann", "{rejoin}\n") == no_such_seat
   })
 }
+
+test "whoever else is in a season, the rules say what comes of leaving it" with scenarios {
+  friend = each(Absence.all)
+  has_computer = each(false, true)
+  with_server(() => {
+    rules = ask_as_stranger("rules").replace("\n", " ")
+    names: List<Text> = ["ann", "bob"]
+    codes = names.map(name => rejoin_line(send(name, "join creek {name}\n")))
+    _ = send("ann", if has_computer { "add flip\nstart 7\n" } else { "start 7\n" })
+    match friend {
+      :stays => {}
+      :leaves => _ = send("bob", "leave\n")
+      :quits => _ = send("bob", "quit\n")
+      :is_cut_off => close("bob")
+      :comes_back => _ = send("bob", "leave\n{codes[1]}\n")
+    }
+
+    is_kept = send("ann", "leave\n{codes[0]}\n").contains("ann is back.")
+    expect is_kept == (friend is not :leaves | :quits)
+    expect rules.contains(if is_kept { leaving_rule } else { last_to_leave_rule })
+  })
+}
