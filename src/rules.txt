@@ -23,7 +23,8 @@ and in place of your next swim you're carried to the nearest river square.
 
 You have two minutes for each turn. If you run out of time, you take the first
 card, stay where you are or say 0. If you leave, the computer plays your
-dolphin until you rejoin.
+dolphin until you rejoin. But a season ends as soon as every person in it has
+left.
 
 If you're cut off, you have two minutes to rejoin before you count as having
 left. The others wait for your turns, but the clock keeps running.
