@@ -1107,6 +1107,31 @@ test "padding around talk counts toward a line's 256 bytes" with scenarios {
   })
 }
 
+const too_long = "That line is too long. Goodbye.\n"
+
+test "a long line whose first word is chat is only refused, however much padding comes first"
+    with scenarios {
+  with_server(() => {
+    seat("creek", ["ann", "bob"])
+    for spaces in [252, 253, 256, 600, 5000] {
+      expect send("ann", "{" ".repeat(spaces)}chat hello\n") == bad_chat
+    }
+
+    expect receive("bob") == ""
+    expect send("ann", "look\n") == "Seated: ann, bob. Type start to begin.\n"
+  })
+}
+
+test "any other long line closes the connection" with scenarios {
+  line =
+    each("{" ".repeat(252)}chatter", "{" ".repeat(253)}chatter", " ".repeat(300), "x".repeat(300))
+  with_server(() => {
+    seat("creek", ["ann"])
+    reply = write_bytes("ann", "{line}\n", 1s)
+    expect reply.bytes() == too_long and reply.is_closed()
+  })
+}
+
 test "partway through overlong talk, a player gets news, and may pause for only a minute"
     with scenarios {
   with_server(() => {
