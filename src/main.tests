@@ -1132,6 +1132,38 @@ test "any other long line closes the connection" with scenarios {
   })
 }
 
+type FirstWord = chat | cha | chatter | look | nothing
+type Padding = space | tab | carriage_return
+
+// A number of bytes that's close to a multiple of the 256 that a line may have.
+data Length { lines: FewLines, extra: FewBytes }
+
+type FewLines = Int where 0 <= it <= 3
+type FewBytes = Int where -8 <= it <= 8
+
+fn Length.size(self) -> Int { (256 * @lines + @extra).abs() }
+
+// Each line is sent in two parts, and `held_back` bytes of it are in the second.
+test "a line over 256 bytes is refused if its first word is chat, and otherwise ends the connection" (
+  lines: List<(Padding, Length, FirstWord, Length, Length)>,
+) with scenarios {
+  with_server(() => {
+    for (padding, before, word, after, held_back) in lines {
+      pad = [" ", "\t", "\r"][Int(padding)].repeat(before.size())
+      rest = if word is :nothing { "" } else { word.name + " chat".repeat(200)[..after.size()] }
+      line = pad + rest
+      if line.trim_suffix("\r").size <= 256 { continue }
+
+      _ = receive("ann")
+      at = max(line.size - held_back.size(), 0)
+      var reply = send("ann", line[..at])
+      if reply.is_empty() { reply = send("ann", "{line[at..]}\n") }
+      expect reply == if word is :chat { bad_chat } else { too_long }
+      if word is not :chat { close("ann") }
+    }
+  })
+}
+
 test "partway through overlong talk, a player gets news, and may pause for only a minute"
     with scenarios {
   with_server(() => {
