@@ -2,7 +2,6 @@
 
 ## Open questions
 - Should someone who leaves and joins again get five fresh chats? They do, as it's a new seat. But minutes of that, with the news of their coming and going, would break rule 17. So a room's seats that are under 15 seconds old also share 200 chats in any five minutes, a limit that no ticket gives.
-- Should a `chat` line over 256 bytes close the connection, as any other does? It's only refused, since talking too long shouldn't cost a seat. The limit counts padding, so a short text among hundreds of spaces is refused too.
 
 ## Rules that must always hold
 1. My dolphin swims only through connected squares that are under water, and no further than my card allows. Any such swim is open to me.
@@ -57,5 +56,5 @@ src/rules.txt has the rules as players read them. These are the rest.
 - Once a room has passed on 200 chats in five minutes from seats that were under 15 seconds old, another such chat is refused as too fast. Older seats keep their five.
 - While more than 60 characters of a chat remain, it's broken at the last space among the first 61, and all the spaces there are dropped. If there's none, it's broken after 60. Its lines arrive together.
 - A player misses others' talk, a whole chat at a time, if it would leave over 32 KB waiting to reach them. Nobody is told. They still get all other news, and their own talk.
-- A connection is closed after a line over 256 bytes, a minute of not reading, or 64 KB of output that's waiting to be sent. But a `chat` line over 256 bytes is only refused, as bad text is.
+- A connection is closed after a line over 256 bytes, a minute of not reading, or 64 KB of output that's waiting to be sent. But a line over 256 bytes whose first word is `chat` is only refused, as bad text is, however much padding comes first. Padding counts toward the 256 bytes.
 - It's also closed after 30 minutes of silence, or a minute's pause within a line, but not until its player's season is over.

@@ -5,6 +5,7 @@ import server/scenarios { checkpoint, close, send_sigterm, wait, write_bytes, wr
 
 const lone_advice = "Wait for a friend, or play the computer: add NAME"
 const no_such_seat = "! No seat in that room has that code. Between seasons, type: join ROOM NAME\n"
+const too_long = "That line is too long. Goodbye.\n"
 
 fn with_server(scenario: fn()) {
   scenarios.run(main, settings: ["--listen", "127.0.0.1:8090"], scenario)
@@ -140,7 +141,7 @@ test "quitting or sending an endless line closes the connection" with scenarios 
     expect quit.bytes() == "Goodbye.\n" and quit.is_closed()
     expect receive("bob") == "ann leaves.\n"
     flood = write_bytes("bob", "x".repeat(300), 1s)
-    expect flood.bytes() == "That line is too long. Goodbye.\n" and flood.is_closed()
+    expect flood.bytes() == too_long and flood.is_closed()
   })
 }
 
@@ -1094,7 +1095,7 @@ test "talk that's too long for a line is only refused, and its end isn't a comma
       wait(3s)
     }
 
-    expect send("ann", "{" ".repeat(300)}\nchat Hi.\n") == "That line is too long. Goodbye.\n"
+    expect send("ann", "{" ".repeat(300)}\nchat Hi.\n") == too_long
   })
 }
 
@@ -1106,8 +1107,6 @@ test "padding around talk counts toward a line's 256 bytes" with scenarios {
     expect receive("bob") == "<ann> Hi.\n"
   })
 }
-
-const too_long = "That line is too long. Goodbye.\n"
 
 test "a long line whose first word is chat is only refused, however much padding comes first"
     with scenarios {
@@ -1166,12 +1165,13 @@ test "a line over 256 bytes is refused if its first word is chat, and otherwise 
 
 test "partway through overlong talk, a player gets news, and may pause for only a minute"
     with scenarios {
+  (start, rest) = each(("chat ".pad_end(512, 'x'), "quit\n"), (" ".repeat(512), "chat quit\n"))
   with_server(() => {
     seat("creek", ["ann", "bob", "cy"])
-    for player in ["ann", "cy"] { expect send(player, "chat ".pad_end(512, 'x')) == "" }
+    for player in ["ann", "cy"] { expect send(player, start) == "" }
     _ = send("bob", "chat Well?\n")
     expect receive("ann") == "<bob> Well?\n"
-    expect send("ann", "quit\n") == bad_chat
+    expect send("ann", rest) == bad_chat
     wait(1m)
     expect receive("bob") == "cy leaves.\n"
   })

@@ -88,6 +88,7 @@ fn flood_with_talk(port: net.Port) {
   if not (5 <= passed_on <= most) { panic("{passed_on} chats were passed on") }
 
   _ = ask(loud, "chat {"x".repeat(10 << 20)}", "! Type chat")
+  _ = ask(loud, "{" ".repeat(10 << 20)}chat hello", "! Type chat")
   if ask(quiet, "chat Hush!", "<ann> Hush!\n").count(heard) != passed_on {
     panic("a listener missed some talk")
   }
