@@ -4,7 +4,7 @@ import ./command { Name, Remark }
 // After the longest name and its brackets, this many characters fill 79 columns.
 const width = 60
 
-pub spec fn is_plain(text: [u8]) -> Bool {
+spec fn is_plain(text: [u8]) -> Bool {
   every byte in text { 32 <= byte <= 126 }
 }
 
@@ -30,18 +30,11 @@ pub fn quote(speaker: Name, remark: Remark) -> Text {
   claim result == wrap(remark).map(line => "<{speaker}> {line}\n").join("")
 
   var text = ""
-  lines = wrap(remark)
-  for i, line in lines {
-    invariant text == lines[..i].map(done => "<{speaker}> {done}\n").join("")
-    invariant text.is_empty() or is_plain_lines(text)
-    invariant has_label_on_every_row(text, "<{speaker}> ")
-
-    text.add("<{speaker}> {line}\n")
-  }
-
+  for line in wrap(remark) { text.add("<{speaker}> {line}\n") }
   text
 }
 
+// Breaks at the last space that leaves a line no wider than `width`, or else within the word.
 fn wrap(remark: Remark) -> List<Text> {
   claim not result.is_empty()
   claim every line in result { line.size <= 60 and is_plain(line) }
@@ -49,14 +42,11 @@ fn wrap(remark: Remark) -> List<Text> {
 
   var lines = List<Text>(), rest: Str = remark
   while rest.size > width {
-    invariant is_plain(rest)
     invariant without_spaces(lines.join("")) + without_spaces(rest) == without_spaces(remark)
 
     end = rest[..width + 1].find_last(' ') else width
     (before, after) = (rest[..end], rest[end..])
-    prove without_spaces(rest) == without_spaces(before) + without_spaces(after) by {
-      prove rest.bytes == before.bytes + after.bytes
-    }
+    prove without_spaces(rest) == without_spaces(before) + without_spaces(after)
 
     proof trimming_drops_only_spaces(before)
     proof trimming_drops_only_spaces(after)
@@ -73,10 +63,6 @@ proof fn trimming_drops_only_spaces(text: Str) {
   claim without_spaces(text.trim_end()) == without_spaces(text)
   claim without_spaces(text.trim_start()) == without_spaces(text)
 
-  kept = text.trim_end().size
-  prove text.bytes == text.bytes[..kept] + text.bytes[kept..]
-  prove without_spaces(text.bytes[kept..]) == []
   dropped = text.size - text.trim_start().size
-  prove text.bytes == text.bytes[..dropped] + text.bytes[dropped..]
   prove without_spaces(text.bytes[..dropped]) == []
 }
