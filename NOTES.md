@@ -2,6 +2,7 @@
 
 ## Open questions
 - Should someone who leaves and joins again get five fresh chats? They do, as it's a new seat. But minutes of that, with the news of their coming and going, would break rule 17. So a room's seats that are under 15 seconds old also share 200 chats in any five minutes, a limit that no ticket gives.
+- Should others' talk stop short of 32 KB? On a system whose sockets hold only that much, as the simulated ones do, talk can leave no space for a board. A player who then reads nothing for another minute is disconnected, which strains rule 8. The limit stays at the owner's 32 KB.
 
 ## Rules that must always hold
 1. My dolphin swims only through connected squares that are under water, and no further than my card allows. Any such swim is open to me.
