@@ -18,12 +18,16 @@ fn send(connection: Str, text: Str) -> Text {
 
 fn receive(connection: Str) -> Text { send(connection, "") }
 
+// Seats a player from the connection of that name, and returns their line for rejoining.
+fn join(room: Str, player: Str) -> Text {
+  reply = send(player, "join {room} {player}\n")
+  expect reply.contains("{player} joins")
+  rejoin_line(reply)
+}
+
 // Connects each player and seats them in the room, and reads all that they've been sent.
 fn seat(room: Str, players: [Str]) {
-  for player in players {
-    expect send(player, "join {room} {player}\n").contains("{player} joins")
-  }
-
+  for player in players { _ = join(room, player) }
   for player in players { _ = receive(player) }
 }
 
@@ -35,24 +39,18 @@ fn rejoin_line(reply: Str) -> Text {
 
 fn left_news(player: Str) -> Text { "{player} leaves.\nThe computer plays for {player}.\n" }
 
-// Seats ann and bob and starts a season. Returns their names in the order of the first draft.
-fn start_season() -> (Text, Text) {
-  seat("creek", ["ann", "bob"])
+// A season that ann and bob play in creek. Luck decides which of them is `first` to draft.
+data Season { first: Text, second: Text, rejoin_lines: Map<Text, Text>, start_ms: Int }
+
+// Seats ann and bob and starts a season in forest 7, and reads all that they've been sent.
+fn start_season() -> Season {
+  names: List<Text> = ["ann", "bob"]
+  rejoin_lines = Map.of(names, name => (name, join("creek", name)))
+  start_ms = checkpoint().at
   is_ann_first = send("ann", "start 7\n").contains("> Draft a card")
   expect receive("bob").contains("== Round 1 of 7, forest 7 ==")
-  if is_ann_first { ("ann", "bob") } else { ("bob", "ann") }
-}
-
-// `ann` is the name of whoever drafts first, and `bob` is the other's.
-data TimedSeason { ann: Text, bob: Text, rejoin_lines: Map<Text, Text>, start_ms: Int }
-
-fn start_timed_season() -> TimedSeason {
-  names: List<Text> = ["ann", "bob"]
-  rejoin_lines = Map.of(names, name => (name, rejoin_line(send(name, "join creek {name}\n"))))
-  start_ms = checkpoint().at
-  first = if send("ann", "start 7\n").contains("> Draft a card") { 0 } else { 1 }
-  _ = receive("bob")
-  TimedSeason { ann: names[first], bob: names[1 - first], rejoin_lines, start_ms }
+  (first, second) = if is_ann_first { ("ann", "bob") } else { ("bob", "ann") }
+  Season { first, second, rejoin_lines, start_ms }
 }
 
 // Waits until it's this long since `start_ms`.
@@ -63,9 +61,9 @@ fn wait_since(start_ms: Int, time: Duration) {
 }
 
 // Waits until it's this long since the season started.
-fn TimedSeason.wait_until(self, time: Duration) { wait_since(@start_ms, time) }
+fn Season.wait_until(self, time: Duration) { wait_since(@start_ms, time) }
 
-fn TimedSeason.rejoin(self, player: Str) -> Text { send(player, "{@rejoin_lines[player]}\n") }
+fn Season.rejoin(self, player: Str) -> Text { send(player, "{@rejoin_lines[player]}\n") }
 
 // Has ann start a season for four, and plays up to its first says. Returns the players in the order
 // of play. All but the last hold river cards.
@@ -179,7 +177,7 @@ test "a season needs a seat and a friend, and takes no latecomers" with scenario
 
 test "a round goes from the draft to the hunt" with scenarios {
   with_server(() => {
-    (first, second) = start_season()
+    Season { first, second, .. } = start_season()
     expect send(second, "take 1\n") == "! It isn't your turn.\n"
     expect send(first, "map 3\n").starts_with("With the river at level 3:\n")
     expect send(first, "take 1\n").starts_with("{first} takes swim ")
@@ -220,7 +218,7 @@ test "nobody is told a say as players leave, rejoin and run out of time" with sc
   amount = each("-1", "0", "+1")
   with_server(() => {
     names: List<Str> = ["ann", "bob", "cy", "di"]
-    codes = Map.of(names, name => (name, rejoin_line(send(name, "join creek {name}\n"))))
+    rejoin_lines = Map.of(names, name => (name, join("creek", name)))
     [sayer, leaver, idler, swimmer] = reach_says() else panic("four are playing")
     before = send(swimmer, "look\n").cut_text("Waiting for").0
 
@@ -229,7 +227,7 @@ test "nobody is told a say as players leave, rejoin and run out of time" with sc
     _ = send(leaver, "quit\n")
     wait(10s)
     close(idler)
-    expect send("new", "{codes[sayer]}\n")
+    expect send("new", "{rejoin_lines[sayer]}\n")
       .ends_with("{sayer} is back.\n{before}Waiting for {idler}.\n")
     wait(110s)
     (secret, revealed) = receive(swimmer).cut_text("The river ")
@@ -271,7 +269,7 @@ test "four players finish a season, whose totals add up, and can start another" 
 
 test "a season goes on without a player who stays cut off, and ends when all do" with scenarios {
   with_server(() => {
-    (first, second) = start_season()
+    Season { first, second, .. } = start_season()
     _ = send(first, "take 1\n")
     close(first)
     wait(10s)
@@ -291,7 +289,7 @@ test "a season goes on without a player who stays cut off, and ends when all do"
 
 test "a turn lasts two minutes, and nothing but a move winds the clock" with scenarios {
   with_server(() => {
-    (first, second) = start_season()
+    Season { first, second, .. } = start_season()
     wait(110s)
     expect send(first, "take 9\nlook\n").ends_with("> Draft a card: take NUMBER\n")
     expect receive(second) == ""
@@ -349,7 +347,7 @@ test "an opponent who keeps leaving and coming back can't get a player dropped" 
 
 test "only a player's own code gets their seat back" with scenarios {
   with_server(() => {
-    rejoin = rejoin_line(send("ann", "join creek ann\n"))
+    rejoin = join("creek", "ann")
     expect not send("bob", "join creek bob\nstart 7\n").contains(rejoin)
     close("ann")
     _ = receive("eve")
@@ -513,7 +511,7 @@ test "the same seed grows the same forest, but its cards and shoals can't be for
 
 test "each room has a clock of its own, and rejoining doesn't wind it" with scenarios {
   with_server(() => {
-    rejoin = rejoin_line(send("cy", "join lake cy\n"))
+    rejoin = join("lake", "cy")
     _ = send("di", "join lake di\nstart 7\n")
     wait(60s)
     _ = start_season()
@@ -546,16 +544,17 @@ test "says that race a quit are each counted once, and the river moves once" wit
 test "leaving or quitting during a season takes effect at once" with scenarios {
   line = each("leave\n", "quit\n")
   with_server(() => {
-    creek = start_timed_season()
-    TimedSeason { ann, bob, .. } = creek
+    creek = start_season()
+    Season { first, second, .. } = creek
     creek.wait_until(10s)
-    _ = send(ann, line)
-    close(ann)
-    news = receive(bob)
-    expect news.starts_with("{left_news(ann)}{ann} takes swim ") and news.contains("Cards:  [2] ")
+    _ = send(first, line)
+    close(first)
+    news = receive(second)
+    expect news.starts_with("{left_news(first)}{first} takes swim ")
+      and news.contains("Cards:  [2] ")
     expect news.ends_with("> Draft a card: take NUMBER\n")
 
-    _ = send(bob, line)
+    _ = send(second, line)
     expect send("cy", "join creek cy\n").contains("Seated: cy.")
   })
 }
@@ -565,85 +564,87 @@ fn cut_off_news(player: Str) -> Text { "{player} is cut off, and has two minutes
 test "a player who is cut off and comes back has lost no move" with scenarios {
   is_line_too_long = each(false, true)
   with_server(() => {
-    creek = start_timed_season()
-    TimedSeason { ann, bob, .. } = creek
+    creek = start_season()
+    Season { first, second, .. } = creek
     creek.wait_until(10s)
-    if is_line_too_long { expect write_bytes(ann, "x".repeat(300), 1s).is_closed() }
-    close(ann)
+    if is_line_too_long { expect write_bytes(first, "x".repeat(300), 1s).is_closed() }
+    close(first)
     creek.wait_until(39s)
-    expect receive(bob) == cut_off_news(ann)
+    expect receive(second) == cut_off_news(first)
 
     creek.wait_until(40s)
-    reply = creek.rejoin(ann)
-    expect reply.contains("{ann} is back.\n") and receive(bob) == "{ann} is back.\n"
+    reply = creek.rejoin(first)
+    expect reply.contains("{first} is back.\n") and receive(second) == "{first} is back.\n"
     expect [1, 2, 3].all(number => reply.contains("[{number}]"))
-    expect send(ann, "take 3\n").starts_with("{ann} takes river ")
+    expect send(first, "take 3\n").starts_with("{first} takes river ")
   })
 }
 
 test "a player who is dropped for not reading is cut off too" with scenarios {
   with_server(() => {
-    creek = start_timed_season()
-    TimedSeason { ann, bob, .. } = creek
-    _ = write_bytes_until(ann, "rules\n".repeat(200), 0s, _ => true)
+    creek = start_season()
+    Season { first, second, .. } = creek
+    _ = write_bytes_until(first, "rules\n".repeat(200), 0s, _ => true)
     creek.wait_until(100s)
-    expect receive(bob) == cut_off_news(ann)
-    close(ann)
-    expect creek.rejoin(ann).ends_with("> Draft a card: take NUMBER\n")
+    expect receive(second) == cut_off_news(first)
+    close(first)
+    expect creek.rejoin(first).ends_with("> Draft a card: take NUMBER\n")
   })
 }
 
 test "a cut-off player's turn can run out, and after two minutes they leave" with scenarios {
   with_server(() => {
-    creek = start_timed_season()
-    TimedSeason { ann, bob, .. } = creek
+    creek = start_season()
+    Season { first, second, .. } = creek
     creek.wait_until(30s)
-    close(ann)
+    close(first)
     creek.wait_until(119s)
-    expect receive(bob) == cut_off_news(ann)
+    expect receive(second) == cut_off_news(first)
     creek.wait_until(121s)
-    news = receive(bob)
-    expect news.starts_with("{ann} is out of time.\n{ann} takes ") and news.contains("Cards:  [2] ")
+    news = receive(second)
+    expect news.starts_with("{first} is out of time.\n{first} takes ")
+      and news.contains("Cards:  [2] ")
 
     creek.wait_until(130s)
-    expect send(bob, "take 2\n").ends_with("Waiting for {ann}.\n")
+    expect send(second, "take 2\n").ends_with("Waiting for {first}.\n")
     creek.wait_until(148.9s)
-    expect receive(bob) == ""
+    expect receive(second) == ""
     creek.wait_until(151s)
-    later = receive(bob)
-    expect later.starts_with("{left_news(ann)}{ann} swims from f5 to ")
+    later = receive(second)
+    expect later.starts_with("{left_news(first)}{first} swims from f5 to ")
     expect later.ends_with("swim SQUARE, or stay\n")
 
     creek.wait_until(3m)
-    expect creek.rejoin(ann).contains("{ann} is back.\n")
+    expect creek.rejoin(first).contains("{first} is back.\n")
   })
 }
 
 test "being cut off again starts a new two minutes, but not a new turn" with scenarios {
   with_server(() => {
-    creek = start_timed_season()
-    TimedSeason { ann, bob, .. } = creek
+    creek = start_season()
+    Season { first, second, .. } = creek
     creek.wait_until(10s)
-    close(ann)
+    close(first)
     creek.wait_until(1m)
-    _ = creek.rejoin(ann)
+    _ = creek.rejoin(first)
     creek.wait_until(110s)
-    close(ann)
+    close(first)
     creek.wait_until(121s)
-    expect receive(bob)
-      .starts_with("{cut_off_news(ann)}{ann} is back.\n{cut_off_news(ann)}{ann} is out of time.\n")
+    expect receive(second).starts_with(
+      "{cut_off_news(first)}{first} is back.\n{cut_off_news(first)}{first} is out of time.\n"
+    )
 
     creek.wait_until(228.9s)
-    expect receive(bob) == ""
+    expect receive(second) == ""
     creek.wait_until(231s)
-    expect receive(bob) == left_news(ann)
+    expect receive(second) == left_news(first)
   })
 }
 
 test "a season is kept as it was while all of its players are cut off" with scenarios {
   with_server(() => {
-    creek = start_timed_season()
-    players = [creek.ann, creek.bob]
+    creek = start_season()
+    players = [creek.first, creek.second]
     creek.wait_until(5s)
     boards = players.map(player => send(player, "look\n"))
     creek.wait_until(10s)
@@ -661,8 +662,8 @@ test "a season is kept as it was while all of its players are cut off" with scen
 
 test "a room that nobody comes back to ends" with scenarios {
   with_server(() => {
-    creek = start_timed_season()
-    players = [creek.ann, creek.bob]
+    creek = start_season()
+    players = [creek.first, creek.second]
     creek.wait_until(10s)
     for player in players { close(player) }
     creek.wait_until(135s)
@@ -674,16 +675,16 @@ test "a room that nobody comes back to ends" with scenarios {
 
 test "a room waits for a cut-off player after the others have left" with scenarios {
   with_server(() => {
-    creek = start_timed_season()
-    TimedSeason { ann, bob, .. } = creek
+    creek = start_season()
+    Season { first, second, .. } = creek
     creek.wait_until(10s)
-    close(ann)
+    close(first)
     creek.wait_until(20s)
-    _ = send(bob, "leave\n")
+    _ = send(second, "leave\n")
     creek.wait_until(1m)
-    _ = creek.rejoin(ann)
-    news = send(ann, "take 2\n")
-    expect news.starts_with("{ann} takes river ") and news.contains("{bob} takes swim ")
+    _ = creek.rejoin(first)
+    news = send(first, "take 2\n")
+    expect news.starts_with("{first} takes river ") and news.contains("{second} takes swim ")
     expect news.ends_with("swim SQUARE, or stay\n")
   })
 }
@@ -712,17 +713,18 @@ test "says that race a disconnect are each counted once, and the river waits" wi
 
 test "a rejoin that races the end of the old connection keeps the seat" with scenarios {
   with_server(() => {
-    creek = start_timed_season()
-    TimedSeason { ann, bob, .. } = creek
+    creek = start_season()
+    Season { first, second, .. } = creek
     _ = simulate(
       only: [],
-      () => tasks.all(() => send("new", "{creek.rejoin_lines[ann]}\n"), () => close(ann)),
+      () => tasks.all(() => send("new", "{creek.rejoin_lines[first]}\n"), () => close(first)),
     )
 
     creek.wait_until(3m)
-    news = receive(bob)
-    expect news.contains("{ann} is back.\n{ann} is out of time.\n") and not news.contains("leaves")
-    expect send("new", "look\n").ends_with("Waiting for {bob}.\n")
+    news = receive(second)
+    expect news.contains("{first} is back.\n{first} is out of time.\n")
+      and not news.contains("leaves")
+    expect send("new", "look\n").ends_with("Waiting for {second}.\n")
   })
 }
 
@@ -745,7 +747,7 @@ test "a season's end gives up a cut-off player's seat, and a room with nobody co
     with scenarios {
   is_other_cut_off = each(false, true)
   with_server(() => {
-    creek = start_timed_season()
+    creek = start_season()
     (sayer, other) = reach_last_say()
     wait(1m)
     close(sayer)
@@ -784,28 +786,28 @@ fn ask_as_stranger(line: Str) -> Text {
 test "a player who is cut off as a season ends is told who won, until the next one ends"
     with scenarios {
   with_server(() => {
-    creek = start_timed_season()
-    (bob, ann) = reach_last_say()
-    close(ann)
-    ending = ending_in(send(bob, "river 0\n"))
-    _ = receive(ann)
-    for _ in 0..2 { expect creek.rejoin(ann) == ending + no_such_seat }
-    expect send(ann, "rejoin creek {"0".repeat(32)}\n") == no_such_seat
-    expect send(ann, "look\n") == "! Take a seat first: join ROOM NAME\n"
-    expect receive(bob) == ""
+    creek = start_season()
+    (sayer, other) = reach_last_say()
+    close(other)
+    ending = ending_in(send(sayer, "river 0\n"))
+    _ = receive(other)
+    for _ in 0..2 { expect creek.rejoin(other) == ending + no_such_seat }
+    expect send(other, "rejoin creek {"0".repeat(32)}\n") == no_such_seat
+    expect send(other, "look\n") == "! Take a seat first: join ROOM NAME\n"
+    expect receive(sayer) == ""
 
-    expect send(ann, "join creek {ann}\n").contains("{ann} joins. Seated: {bob}, {ann}.")
-    expect creek.rejoin(ann) == "! You already have a seat.\n"
-    _ = send(ann, "start\n")
-    expect ask_as_stranger(creek.rejoin_lines[ann]) == ending + no_such_seat
-    _ = play_out([ann, bob])
-    expect ask_as_stranger(creek.rejoin_lines[ann]) == no_such_seat
+    expect send(other, "join creek {other}\n").contains("{other} joins. Seated: {sayer}, {other}.")
+    expect creek.rejoin(other) == "! You already have a seat.\n"
+    _ = send(other, "start\n")
+    expect ask_as_stranger(creek.rejoin_lines[other]) == ending + no_such_seat
+    _ = play_out([other, sayer])
+    expect ask_as_stranger(creek.rejoin_lines[other]) == no_such_seat
   })
 }
 
 test "a player whose leaving ends the season is told who won" with scenarios {
   with_server(() => {
-    creek = start_timed_season()
+    creek = start_season()
     (sayer, other) = reach_last_say()
     expect send(sayer, "leave\n") == "You leave the room.\n"
     expect creek.rejoin(sayer) == ending_in(receive(other)) + no_such_seat
@@ -815,19 +817,19 @@ test "a player whose leaving ends the season is told who won" with scenarios {
 test "an ending keeps no room alive, and isn't for someone who lost their seat after it"
     with scenarios {
   with_server(() => {
-    creek = start_timed_season()
-    (bob, ann) = reach_last_say()
-    close(ann)
-    _ = send(bob, "river 0\n")
+    creek = start_season()
+    (sayer, other) = reach_last_say()
+    close(other)
+    _ = send(sayer, "river 0\n")
     seat("creek", ["cy"])
-    close(bob)
-    expect ask_as_stranger(creek.rejoin_lines[bob]) == no_such_seat
+    close(sayer)
+    expect ask_as_stranger(creek.rejoin_lines[sayer]) == no_such_seat
 
     _ = send("cy", "leave\n")
     expect ask_as_stranger("rooms").starts_with("No room has a free seat.")
-    expect ask_as_stranger(creek.rejoin_lines[ann]) == no_such_seat
+    expect ask_as_stranger(creek.rejoin_lines[other]) == no_such_seat
     seat("creek", ["cy"])
-    expect ask_as_stranger(creek.rejoin_lines[ann]) == no_such_seat
+    expect ask_as_stranger(creek.rejoin_lines[other]) == no_such_seat
   })
 }
 
@@ -841,7 +843,7 @@ test "however and whenever players go, each of them can read how the season ende
 ) with scenarios {
   with_server(() => {
     names: List<Text> = ["bob", "cy", "di", "ann"]
-    codes = names.map(name => rejoin_line(send(name, "join creek {name}\n")))
+    rejoin_lines = names.map(name => join("creek", name))
     var heard = List<Text>.filled(4, ""), unanswered = List<Text>.filled(4, "")
     var is_away = [false; 4], pass = 0
     unanswered[3] = send("ann", "start 7\n")
@@ -864,7 +866,7 @@ test "however and whenever players go, each of them can read how the season ende
 
         close(names[i])
         is_away[i] = absence is not :comes_back
-        unanswered[i] = if is_away[i] { "" } else { send(names[i], "{codes[i]}\n") }
+        unanswered[i] = if is_away[i] { "" } else { send(names[i], "{rejoin_lines[i]}\n") }
         heard[i].add(unanswered[i])
       }
 
@@ -875,14 +877,14 @@ test "however and whenever players go, each of them can read how the season ende
     for i in 0..3 {
       if not is_away[i] { heard[i].add(receive(names[i])) }
       if heard[i].contains(ending) { continue }
-      expect ask_as_stranger(codes[i]) == ending + no_such_seat
+      expect ask_as_stranger(rejoin_lines[i]) == ending + no_such_seat
     }
   })
 }
 
 test "a player who keeps being cut off and coming back can't stop the season" with scenarios {
   with_server(() => {
-    creek = start_timed_season()
+    creek = start_season()
     var log = "", news = send("ann", "look\n"), drops = 0
     for _ in 0..100 {
       if log.contains("The season is over") { break }
@@ -1179,39 +1181,45 @@ test "partway through overlong talk, a player gets news, and may pause for only 
 
 test "talk makes no move, and leaves a turn its two minutes" with scenarios {
   with_server(() => {
-    creek = start_timed_season()
-    TimedSeason { ann, bob, .. } = creek
-    boards = [ann, bob].map(player => send(player, "look\n"))
+    creek = start_season()
+    Season { first, second, .. } = creek
+    boards = [first, second].map(player => send(player, "look\n"))
     creek.wait_until(1m)
-    expect send(bob, "chat Take card 3.\n") == "<{bob}> Take card 3.\n"
-    expect send(ann, "chat take 3\n") == "<{bob}> Take card 3.\n<{ann}> take 3\n"
-    expect receive(bob) == "<{ann}> take 3\n"
-    expect [ann, bob].map(player => send(player, "look\n")) == boards
+    expect send(second, "chat Take card 3.\n") == "<{second}> Take card 3.\n"
+    expect send(first, "chat take 3\n") == "<{second}> Take card 3.\n<{first}> take 3\n"
+    expect receive(second) == "<{first}> take 3\n"
+    expect [first, second].map(player => send(player, "look\n")) == boards
 
     creek.wait_until(118.9s)
-    expect receive(bob) == ""
+    expect receive(second) == ""
     creek.wait_until(121s)
-    news = receive(bob)
-    expect news.starts_with("{ann} is out of time.\n{ann} takes ") and news.contains("Cards:  [2] ")
+    news = receive(second)
+    expect news.starts_with("{first} is out of time.\n{first} takes ")
+      and news.contains("Cards:  [2] ")
   })
 }
 
 test "a player may bluff about a say" with scenarios {
   with_server(() => {
-    (ann, bob) = start_season()
-    for (player, line) in [(ann, "take 2"), (bob, "take 3"), (ann, "stay"), (bob, "stay")] {
+    Season { first, second, .. } = start_season()
+    for (player, line) in [
+      (first, "take 2"),
+      (second, "take 3"),
+      (first, "stay"),
+      (second, "stay"),
+    ] {
       _ = send(player, "{line}\n")
     }
 
-    _ = send(ann, "river -1\nchat I said +1, honest.\n")
-    expect receive(bob) == "{ann} has had a say.\n<{ann}> I said +1, honest.\n"
-    expect send(bob, "river 0\n").contains("(3 by itself, {ann} -1, {bob} 0).\n")
+    _ = send(first, "river -1\nchat I said +1, honest.\n")
+    expect receive(second) == "{first} has had a say.\n<{first}> I said +1, honest.\n"
+    expect send(second, "river 0\n").contains("(3 by itself, {first} -1, {second} 0).\n")
   })
 }
 
 test "talk isn't kept for a player who is cut off, or sent to one who has left" with scenarios {
   with_server(() => {
-    creek = start_timed_season()
+    creek = start_season()
     board = send("bob", "look\n")
     close("bob")
     expect receive("ann") == cut_off_news("bob")
@@ -1373,7 +1381,7 @@ test "a seat has five chats passed on in any 15 seconds, and a refused one doesn
 test "neither a new season nor rejoining resets the count of chats, and other commands still work"
     with scenarios {
   with_server(() => {
-    rejoin = rejoin_line(send("ann", "join creek ann\n"))
+    rejoin = join("creek", "ann")
     _ = send("bob", "join creek bob\n")
     expect send("ann", "chat Hi.\n".repeat(5) + "start 7\n").count("<ann> Hi.\n") == 5
     close("ann")
@@ -1405,17 +1413,17 @@ test "whoever else is in a season, the rules say what comes of leaving it" with 
   with_server(() => {
     rules = ask_as_stranger("rules").replace("\n", " ")
     names: List<Text> = ["ann", "bob"]
-    codes = names.map(name => rejoin_line(send(name, "join creek {name}\n")))
+    rejoin_lines = names.map(name => join("creek", name))
     _ = send("ann", if has_computer { "add flip\nstart 7\n" } else { "start 7\n" })
     match friend {
       :stays => {}
       :leaves => _ = send("bob", "leave\n")
       :quits => _ = send("bob", "quit\n")
       :is_cut_off => close("bob")
-      :comes_back => _ = send("bob", "leave\n{codes[1]}\n")
+      :comes_back => _ = send("bob", "leave\n{rejoin_lines[1]}\n")
     }
 
-    is_kept = send("ann", "leave\n{codes[0]}\n").contains("ann is back.")
+    is_kept = send("ann", "leave\n{rejoin_lines[0]}\n").contains("ann is back.")
     expect is_kept == (friend is not :leaves | :quits)
     expect rules.contains(if is_kept { leaving_rule } else { last_to_leave_rule })
   })
