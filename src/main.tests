@@ -2,106 +2,19 @@
 // race can be repeated.
 import tasks
 import server/scenarios { checkpoint, close, send_sigterm, wait, write_bytes, write_bytes_until }
+import ./scenes/helpers {
+  Absence, Season, answer, ask_as_stranger, join, play_out, reach_says, receive, rejoin_line, seat,
+  send, start_season, wait_since,
+}
+import ./scenes/replies {
+  already_seated, ann_and_bob_seated, bad_chat, cut_off_news, draft_prompt, ending_in, left_news,
+  lone_advice, name_taken, no_free_seat, no_such_seat, not_a_command, not_seated, not_started,
+  room_full, said_by, seat_taken, silent_too_long, too_fast, too_few_players, too_long, under_way,
+  word_said_by,
+}
 
-const lone_advice = "Wait for a friend, or play the computer: add NAME"
-const no_such_seat = "! No seat in that room has that code. Between seasons, type: join ROOM NAME\n"
-const too_long = "That line is too long. Goodbye.\n"
-
-fn with_server(scenario: fn()) {
+pub fn with_server(scenario: fn()) {
   scenarios.run(main, settings: ["--listen", "127.0.0.1:8090"], scenario)
-}
-
-// Sends text on the named connection, which stays open, and returns what arrives within a second.
-fn send(connection: Str, text: Str) -> Text {
-  write_bytes(connection, text, 1s).bytes().utf8_lossy()
-}
-
-fn receive(connection: Str) -> Text { send(connection, "") }
-
-// Seats a player from the connection of that name, and returns their line for rejoining.
-fn join(room: Str, player: Str) -> Text {
-  reply = send(player, "join {room} {player}\n")
-  expect reply.contains("{player} joins")
-  rejoin_line(reply)
-}
-
-// Connects each player and seats them in the room, and reads all that they've been sent.
-fn seat(room: Str, players: [Str]) {
-  for player in players { _ = join(room, player) }
-  for player in players { _ = receive(player) }
-}
-
-// The command that the reply to a join offers for getting that seat back.
-fn rejoin_line(reply: Str) -> Text {
-  rest = reply.cut_text("reconnect and type: ").1 else panic("no code was given")
-  rest.cut('\n').0
-}
-
-fn left_news(player: Str) -> Text { "{player} leaves.\nThe computer plays for {player}.\n" }
-
-// A season that ann and bob play in creek. Luck decides which of them is `first` to draft.
-data Season { first: Text, second: Text, rejoin_lines: Map<Text, Text>, start_ms: Int }
-
-// Seats ann and bob and starts a season in forest 7, and reads all that they've been sent.
-fn start_season() -> Season {
-  names: List<Text> = ["ann", "bob"]
-  rejoin_lines = Map.of(names, name => (name, join("creek", name)))
-  start_ms = checkpoint().at
-  is_ann_first = send("ann", "start 7\n").contains("> Draft a card")
-  expect receive("bob").contains("== Round 1 of 7, forest 7 ==")
-  (first, second) = if is_ann_first { ("ann", "bob") } else { ("bob", "ann") }
-  Season { first, second, rejoin_lines, start_ms }
-}
-
-// Waits until it's this long since `start_ms`.
-fn wait_since(start_ms: Int, time: Duration) {
-  elapsed = Duration.from_ms(checkpoint().at - start_ms)
-  expect elapsed <= time
-  wait(time - elapsed)
-}
-
-// Waits until it's this long since the season started.
-fn Season.wait_until(self, time: Duration) { wait_since(@start_ms, time) }
-
-fn Season.rejoin(self, player: Str) -> Text { send(player, "{@rejoin_lines[player]}\n") }
-
-// Has ann start a season for four, and plays up to its first says. Returns the players in the order
-// of play. All but the last hold river cards.
-fn reach_says() -> List<Text> {
-  order: List<Text> = send("ann", "start 7\n")
-    .lines()
-    .filter(line => line.ends_with(" with 0 fish"))
-    .filter_map(line => copy (try line.words().get(2)).trim_suffix(","))
-  for i, player in order { _ = send(player, "take {5 - i}\n") }
-  for player in order { _ = send(player, "stay\n") }
-  for player in order { _ = receive(player) }
-  order
-}
-
-// A reply to the last prompt in `text`, if there is one. It takes the first card on offer.
-fn answer(text: Str) -> Text? {
-  lines = text.lines()
-  prompt = try lines.last_where(line => line.starts_with("> "))
-  if prompt.contains("swim SQUARE") { return "stay\n" }
-  if prompt.contains("river N") { return "river +1\n" }
-  offer = try lines.last_where(line => line.starts_with("Cards:"))
-  "take {Char(offer[(try offer.find('[')) + 1])}\n"
-}
-
-// Answers each prompt until the season is over, and returns all that the first player was sent.
-fn play_out(players: [Str]) -> Text {
-  var unanswered = players.map(player => send(player, "look\n")), log = ""
-  for _ in 0..100 {
-    for i, player in players {
-      reply = send(player, answer(unanswered[i]) else "")
-      if i == 0 { log.add(reply) }
-      unanswered[i] = reply
-    }
-
-    if log.contains("The season is over") { return log }
-  }
-
-  panic("the season didn't end")
 }
 
 test "players see who comes and goes in their own room" with scenarios {
@@ -115,7 +28,7 @@ test "players see who comes and goes in their own room" with scenarios {
       """
     seat("lake", ["cy"])
     seat("creek", ["bob"])
-    expect receive("ann") == "bob joins. Seated: ann, bob. Type start to begin.\n"
+    expect receive("ann") == "bob joins. {ann_and_bob_seated}"
     close("bob")
     expect receive("ann") == "bob leaves.\n"
     expect receive("cy") == ""
@@ -125,9 +38,9 @@ test "players see who comes and goes in their own room" with scenarios {
 test "a mistake is explained, and the connection stays open" with scenarios {
   with_server(() => {
     seat("creek", ["ann"])
-    expect send("ann", "\nfly\n") == "! That isn't a command. Type help for the list.\n"
-    expect send("ann", "join lake ann\n") == "! You already have a seat.\n"
-    expect send("bob", "join creek ANN\n").ends_with("! Someone in that room has that name.\n")
+    expect send("ann", "\nfly\n") == not_a_command
+    expect send("ann", "join lake ann\n") == already_seated
+    expect send("bob", "join creek ANN\n").ends_with(name_taken)
     expect send("ann", "help\n").contains("join ROOM NAME")
   })
 }
@@ -147,7 +60,7 @@ test "when six players join at once, four get seats" with scenarios {
   with_server(() => {
     replies = simulate(only: [], () => tasks.map_index(6, i => send("p{i}", "join creek p{i}\n")))
     expect replies.count(reply => reply.contains("joins.")) == 4
-    expect replies.count(reply => reply.contains("! That room is full.")) == 2
+    expect replies.count(reply => reply.contains(room_full)) == 2
   })
 }
 
@@ -163,15 +76,15 @@ test "a shutdown doesn't wait for an idle player" with scenarios {
 
 test "a season needs a seat and a friend, and takes no latecomers" with scenarios {
   with_server(() => {
-    expect send("cy", "start\n").ends_with("! Take a seat first: join ROOM NAME\n")
+    expect send("cy", "start\n").ends_with(not_seated)
     seat("lake", ["cy"])
-    expect send("cy", "start\n") == "! A season needs at least two players.\n"
-    expect send("cy", "stay\n") == "! No season is under way. Type start to begin one.\n"
+    expect send("cy", "start\n") == too_few_players
+    expect send("cy", "stay\n") == not_started
     expect send("cy", "leave\n") == "You leave the room.\n"
 
     _ = start_season()
-    expect send("cy", "join creek cy\n") == "! A season is already under way in that room.\n"
-    expect send("ann", "start\n") == "! A season is already under way in that room.\n"
+    expect send("cy", "join creek cy\n") == under_way
+    expect send("ann", "start\n") == under_way
   })
 }
 
@@ -291,7 +204,7 @@ test "a turn lasts two minutes, and nothing but a move winds the clock" with sce
   with_server(() => {
     Season { first, second, .. } = start_season()
     wait(110s)
-    expect send(first, "take 9\nlook\n").ends_with("> Draft a card: take NUMBER\n")
+    expect send(first, "take 9\nlook\n").ends_with(draft_prompt)
     expect receive(second) == ""
     wait(10s)
     expect receive(second).starts_with("{first} is out of time.\n{first} takes swim ")
@@ -355,7 +268,7 @@ test "only a player's own code gets their seat back" with scenarios {
       expect send("eve", "{guess}\n") == no_such_seat
     }
 
-    expect send("bob", "{rejoin}\n").ends_with("! You already have a seat.\n")
+    expect send("bob", "{rejoin}\n").ends_with(already_seated)
     expect send("ann", "{rejoin}\n").contains("ann is back.\n\n== Round 1 of 7")
     expect play_out(["ann", "bob"]).contains("Seated: ann, bob.")
   })
@@ -366,10 +279,10 @@ test "when several connections rejoin at once, one ends up with the seat" with s
     rejoin = rejoin_line(send("c0", "join creek ann\n"))
     _ = send("bob", "join creek bob\nstart 7\n")
     _ = simulate(only: [], () => tasks.map_index(2, i => send("c{i + 1}", "{rejoin}\n")))
-    expect receive("c0").ends_with("Another connection has taken your seat, using your code.\n")
+    expect receive("c0").ends_with(seat_taken)
     close("c0")
     replies = tasks.map_index(2, i => send("c{i + 1}", "look\n"))
-    expect replies.count(reply => reply.contains("! Take a seat first")) == 1
+    expect replies.count(reply => reply.contains(not_seated)) == 1
     expect not receive("bob").contains("ann leaves")
   })
 }
@@ -378,7 +291,7 @@ test "a newcomer can read the rules and find a room with a free seat" with scena
   with_server(() => {
     expect send("eve", "rules\n").contains("Catch the most fish")
     for line in ["rules\n", "help\n"] { expect send("eve", line).contains("add NAME") }
-    expect send("eve", "rooms\n") == "No room has a free seat. Open one: join ROOM NAME\n"
+    expect send("eve", "rooms\n") == no_free_seat
     _ = start_season()
     seat("full", ["a", "b", "c", "d"])
     seat("lake", ["cy", "di"])
@@ -398,10 +311,10 @@ test "a connection is closed after 30 minutes of silence, or a minute's pause in
     expect receive("ann") == "cy leaves.\n"
 
     wait(28m)
-    expect send("ann", "look\n") == "Seated: ann, bob. Type start to begin.\n"
+    expect send("ann", "look\n") == ann_and_bob_seated
     wait(1m)
     expect receive("ann") == "bob leaves.\n"
-    expect receive("bob").ends_with("You were silent for too long. Goodbye.\n")
+    expect receive("bob").ends_with(silent_too_long)
   })
 }
 
@@ -410,7 +323,7 @@ test "a player who waited long for a friend still gets two minutes for a turn" w
     seat("creek", ["ann"])
     wait(29m)
     _ = send("bob", "join creek bob\nstart 7\ntake 1\n")
-    expect receive("ann").ends_with("> Draft a card: take NUMBER\n")
+    expect receive("ann").ends_with(draft_prompt)
     wait(90s)
     expect send("ann", "take 2\n").starts_with("ann takes river ")
   })
@@ -423,7 +336,7 @@ test "players who stay silent all season are told the scores, and then dropped" 
     for player in ["ann", "bob"] {
       news = receive(player)
       expect news.contains("ann and bob share the win!\n")
-      expect news.ends_with("You were silent for too long. Goodbye.\n")
+      expect news.ends_with(silent_too_long)
     }
 
     expect send("cy", "join creek cy\n").contains("Seated: cy.")
@@ -552,14 +465,12 @@ test "leaving or quitting during a season takes effect at once" with scenarios {
     news = receive(second)
     expect news.starts_with("{left_news(first)}{first} takes swim ")
       and news.contains("Cards:  [2] ")
-    expect news.ends_with("> Draft a card: take NUMBER\n")
+    expect news.ends_with(draft_prompt)
 
     _ = send(second, line)
     expect send("cy", "join creek cy\n").contains("Seated: cy.")
   })
 }
-
-fn cut_off_news(player: Str) -> Text { "{player} is cut off, and has two minutes to come back.\n" }
 
 test "a player who is cut off and comes back has lost no move" with scenarios {
   is_line_too_long = each(false, true)
@@ -588,7 +499,7 @@ test "a player who is dropped for not reading is cut off too" with scenarios {
     creek.wait_until(100s)
     expect receive(second) == cut_off_news(first)
     close(first)
-    expect creek.rejoin(first).ends_with("> Draft a card: take NUMBER\n")
+    expect creek.rejoin(first).ends_with(draft_prompt)
   })
 }
 
@@ -650,8 +561,7 @@ test "a season is kept as it was while all of its players are cut off" with scen
     creek.wait_until(10s)
     for player in players { close(player) }
     creek.wait_until(1m)
-    expect send("cy", "join creek cy\n")
-      .ends_with("! A season is already under way in that room.\n")
+    expect send("cy", "join creek cy\n").ends_with(under_way)
 
     creek.wait_until(90s)
     for player in players { _ = creek.rejoin(player) }
@@ -757,7 +667,7 @@ test "a season's end gives up a cut-off player's seat, and a room with nobody co
     expect reply.ends_with(no_such_seat)
     expect reply.contains("The season is over") == not is_other_cut_off
     if is_other_cut_off {
-      expect send(sayer, "rooms\n").starts_with("No room has a free seat.")
+      expect send(sayer, "rooms\n") == no_free_seat
       expect send("cy", "join creek cy\n").contains("Seated: cy.")
     } else {
       expect receive(other).ends_with("Seated: {other}. {lone_advice}\n")
@@ -765,22 +675,6 @@ test "a season's end gives up a cut-off player's seat, and a room with nobody co
       expect receive(other) == ""
     }
   })
-}
-
-// The end of a season as a player read it, from its heading to who won.
-fn ending_in(news: Str) -> Text {
-  heading = "== The season is over ==\n"
-  scores = (news.cut_text(heading).1 else panic("no season ended")).cut_text("Seated: ").0
-  expect scores.ends_with(" wins!\n") or scores.ends_with(" share the win!\n")
-  "{heading}{scores}"
-}
-
-// The reply to a line that's sent on a new connection.
-fn ask_as_stranger(line: Str) -> Text {
-  _ = receive("stranger")
-  reply = send("stranger", "{line}\n")
-  close("stranger")
-  reply
 }
 
 test "a player who is cut off as a season ends is told who won, until the next one ends"
@@ -793,11 +687,11 @@ test "a player who is cut off as a season ends is told who won, until the next o
     _ = receive(other)
     for _ in 0..2 { expect creek.rejoin(other) == ending + no_such_seat }
     expect send(other, "rejoin creek {"0".repeat(32)}\n") == no_such_seat
-    expect send(other, "look\n") == "! Take a seat first: join ROOM NAME\n"
+    expect send(other, "look\n") == not_seated
     expect receive(sayer) == ""
 
     expect send(other, "join creek {other}\n").contains("{other} joins. Seated: {sayer}, {other}.")
-    expect creek.rejoin(other) == "! You already have a seat.\n"
+    expect creek.rejoin(other) == already_seated
     _ = send(other, "start\n")
     expect ask_as_stranger(creek.rejoin_lines[other]) == ending + no_such_seat
     _ = play_out([other, sayer])
@@ -826,14 +720,12 @@ test "an ending keeps no room alive, and isn't for someone who lost their seat a
     expect ask_as_stranger(creek.rejoin_lines[sayer]) == no_such_seat
 
     _ = send("cy", "leave\n")
-    expect ask_as_stranger("rooms").starts_with("No room has a free seat.")
+    expect ask_as_stranger("rooms") == no_free_seat
     expect ask_as_stranger(creek.rejoin_lines[other]) == no_such_seat
     seat("creek", ["cy"])
     expect ask_as_stranger(creek.rejoin_lines[other]) == no_such_seat
   })
 }
-
-type Absence = stays | leaves | quits | is_cut_off | comes_back
 
 // A season takes about this many passes, in each of which every player reads or moves.
 type Pass = Int where 0 <= it < 100
@@ -918,7 +810,7 @@ test "a lone player adds a computer dolphin, never waits for it, and removes it"
     }
 
     expect send("ann", "remove flip\n") == "flip leaves.\n"
-    expect send("ann", "start\n") == "! A season needs at least two players.\n"
+    expect send("ann", "start\n") == too_few_players
   })
 }
 
@@ -926,20 +818,18 @@ test "adding a computer is refused as a join is, and only a computer can be remo
     with scenarios {
   with_server(() => {
     _ = receive("bob")
-    expect send("bob", "add zed\nremove flip\n")
-      == "! Take a seat first: join ROOM NAME\n".repeat(2)
+    expect send("bob", "add zed\nremove flip\n") == not_seated.repeat(2)
     _ = send("ann", "join creek ann\nadd flip\n")
-    expect send("ann", "add ann\n") == "! Someone in that room has that name.\n"
-    expect send("bob", "join creek flip\n") == "! Someone in that room has that name.\n"
+    expect send("ann", "add ann\n") == name_taken
+    expect send("bob", "join creek flip\n") == name_taken
     expect send("ann", "remove ann\nremove zed\n")
       == "! No computer dolphin in this room has that name.\n".repeat(2)
 
     _ = send("ann", "add flap\nadd flop\n")
-    expect send("ann", "add zed\n") == "! That room is full.\n"
-    expect send("bob", "join creek bob\n") == "! That room is full.\n"
+    expect send("ann", "add zed\n") == room_full
+    expect send("bob", "join creek bob\n") == room_full
     _ = send("ann", "start\n")
-    expect send("ann", "add zed\nremove flip\nremove zed\n")
-      == "! A season is already under way in that room.\n".repeat(3)
+    expect send("ann", "add zed\nremove flip\nremove zed\n") == under_way.repeat(3)
   })
 }
 
@@ -970,7 +860,7 @@ test "when adds and a join race, one gets the last seat, and one of two removes 
       ),
     )
 
-    expect added.count(reply => reply.contains("! That room is full.")) == 2
+    expect added.count(reply => reply.contains(room_full)) == 2
     expect removed.all(reply => reply.count("flip leaves.\n") == 1)
     expect removed.count(reply => reply.contains("! No computer dolphin")) == 1
   })
@@ -997,18 +887,6 @@ test "a computer dolphin doesn't keep a room going" with scenarios {
   })
 }
 
-const bad_chat = "! Type chat and up to 200 plain characters, as in: chat Nice swim!\n"
-
-// What a room reads when `speaker` says these lines.
-fn said_by(speaker: Str, lines: [Text]) -> Text {
-  lines.map(line => "<{speaker}> {line}\n").join("")
-}
-
-// The same, for text with no space to break at.
-fn word_said_by(speaker: Str, word: Str) -> Text {
-  said_by(speaker, word.bytes.chunks(60).map(line => line.utf8_lossy()))
-}
-
 test "talk reaches only the speaker's room, and needs a seat" with scenarios {
   with_server(() => {
     seat("creek", ["ann", "bob"])
@@ -1017,7 +895,7 @@ test "talk reaches only the speaker's room, and needs a seat" with scenarios {
     expect send("ann", "chat Ready when you are.\n") == "<ann> Ready when you are.\n"
     expect receive("bob") == "<ann> Ready when you are.\n"
     expect receive("cy") == "" and receive("di") == ""
-    expect send("di", "chat hello\n") == "! Take a seat first: join ROOM NAME\n"
+    expect send("di", "chat hello\n") == not_seated
     expect send("di", "chat\n") == bad_chat
     expect not send("di", "join creek di\nlook\n").contains("Ready")
   })
@@ -1034,7 +912,7 @@ test "talk keeps its capitals and inner spaces, and is never a prompt or a comma
       expect send("bob", typed) == heard and receive("ann") == heard
     }
 
-    expect send("bob", "look\n") == "Seated: ann, bob. Type start to begin.\n"
+    expect send("bob", "look\n") == ann_and_bob_seated
   })
 }
 
@@ -1046,7 +924,7 @@ test "talk is 1 to 200 plain characters, and nobody else reads any other" with s
     expect receive("bob") == word_said_by("ann", longest)
     refused: List<Text> = ["{longest}x", "   ", "olá", "a\tb", "a\rb", "a\u{1b}b"]
     for text in refused { expect send("ann", "chat {text}\n") == bad_chat }
-    expect send("ann", "chatter\n") == "! That isn't a command. Type help for the list.\n"
+    expect send("ann", "chatter\n") == not_a_command
     expect receive("bob") == ""
   })
 }
@@ -1119,7 +997,7 @@ test "a long line whose first word is chat is only refused, however much padding
     }
 
     expect receive("bob") == ""
-    expect send("ann", "look\n") == "Seated: ann, bob. Type start to begin.\n"
+    expect send("ann", "look\n") == ann_and_bob_seated
   })
 }
 
@@ -1230,7 +1108,7 @@ test "talk isn't kept for a player who is cut off, or sent to one who has left" 
 
     _ = send("bob", "leave\n")
     expect send("ann", "chat Bye.\n") == "{left_news("bob")}<ann> Bye.\n"
-    expect send("bob", "chat Wait.\n") == "! Take a seat first: join ROOM NAME\n"
+    expect send("bob", "chat Wait.\n") == not_seated
   })
 }
 
@@ -1238,8 +1116,7 @@ test "a connection whose seat was taken neither talks nor listens" with scenario
   with_server(() => {
     rejoin = rejoin_line(send("old", "join creek ann\n"))
     expect send("new", "{rejoin}\nchat Hello.\n").ends_with("\n<ann> Hello.\n")
-    expect send("old", "chat Me too.\n")
-      == "Another connection has taken your seat, using your code.\n! Take a seat first: join ROOM NAME\n"
+    expect send("old", "chat Me too.\n") == seat_taken + not_seated
     expect receive("new") == ""
   })
 }
@@ -1289,7 +1166,7 @@ test "a flood of talk can't cost a player who is slow to read their seat or thei
     var news = receive("bob")
     for speaker in speakers { news = news.replace(word_said_by(speaker, remark), "") }
     expect news.starts_with("cy leaves.\ndi leaves.\n\n== Round 1 of 7")
-    expect news.ends_with("> Draft a card: take NUMBER\n")
+    expect news.ends_with(draft_prompt)
 
     _ = send("ann", "chat Sorry.\n")
     expect send("bob", "take 2\n").starts_with("<ann> Sorry.\nbob takes river ")
@@ -1351,8 +1228,6 @@ test "a flood of talk doesn't make a player with a slow terminal run out of time
   })
 }
 
-const too_fast = "! You're talking too fast. Wait a few seconds.\n"
-
 fn chats(texts: [Text]) -> Text { texts.map(text => "chat {text}\n").join("") }
 
 test "a seat has five chats passed on in any 15 seconds, and a refused one doesn't count"
@@ -1388,7 +1263,7 @@ test "neither a new season nor rejoining resets the count of chats, and other co
     is_ann_first = send("ann", "{rejoin}\n").contains("> Draft a card")
     if not is_ann_first { _ = send("bob", "take 1\n") }
     expect send("ann", "chat Hi.\n").ends_with(too_fast)
-    expect send("ann", "look\n").ends_with("> Draft a card: take NUMBER\n")
+    expect send("ann", "look\n").ends_with(draft_prompt)
     expect send("ann", "take 2\n").starts_with("ann takes river ")
   })
 }
