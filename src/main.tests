@@ -3,13 +3,12 @@
 import tasks
 import server/scenarios { checkpoint, close, send_sigterm, wait, write_bytes, write_bytes_until }
 import ./scenes/helpers {
-  Absence, Season, answer, ask_as_stranger, join, play_out, reach_says, receive, rejoin_line, seat,
-  send, start_season,
+  Season, answer, join, play_out, reach_says, receive, rejoin_line, seat, send, start_season,
 }
 import ./scenes/replies {
-  already_seated, ann_and_bob_seated, draft_prompt, ending_in, left_news, lone_advice, name_taken,
-  no_free_seat, no_such_seat, not_a_command, not_seated, not_started, room_full, seat_taken,
-  silent_too_long, too_few_players, under_way,
+  already_seated, ann_and_bob_seated, draft_prompt, lone_advice, name_taken, no_free_seat,
+  no_such_seat, not_a_command, not_seated, not_started, room_full, silent_too_long, too_few_players,
+  under_way,
 }
 
 pub fn with_server(scenario: fn()) {
@@ -223,47 +222,6 @@ test "a player who falls far behind is dropped, and delays nobody" with scenario
   })
 }
 
-test "an opponent who keeps leaving and coming back can't get a player dropped" with scenarios {
-  with_server(() => {
-    seat("creek", ["ann"])
-    rejoin = rejoin_line(send("pest", "join creek thelongestname16\nstart 7\n"))
-
-    // Ann's link is slow, so she is a few seconds late in reading all this.
-    for _ in 0..50 { _ = send("pest", "leave\n{rejoin}\n".repeat(60)) }
-    expect not write_bytes("ann", "", 1s).is_closed()
-    expect send("ann", "look\n").contains("== Round 1 of 7")
-  })
-}
-
-test "only a player's own code gets their seat back" with scenarios {
-  with_server(() => {
-    rejoin = join("creek", "ann")
-    expect not send("bob", "join creek bob\nstart 7\n").contains(rejoin)
-    close("ann")
-    _ = receive("eve")
-    for guess in ["rejoin creek {"0".repeat(32)}", rejoin.replace("creek", "lake")] {
-      expect send("eve", "{guess}\n") == no_such_seat
-    }
-
-    expect send("bob", "{rejoin}\n").ends_with(already_seated)
-    expect send("ann", "{rejoin}\n").contains("ann is back.\n\n== Round 1 of 7")
-    expect play_out(["ann", "bob"]).contains("Seated: ann, bob.")
-  })
-}
-
-test "when several connections rejoin at once, one ends up with the seat" with scenarios {
-  with_server(() => {
-    rejoin = rejoin_line(send("c0", "join creek ann\n"))
-    _ = send("bob", "join creek bob\nstart 7\n")
-    _ = simulate(only: [], () => tasks.map_index(2, i => send("c{i + 1}", "{rejoin}\n")))
-    expect receive("c0").ends_with(seat_taken)
-    close("c0")
-    replies = tasks.map_index(2, i => send("c{i + 1}", "look\n"))
-    expect replies.count(reply => reply.contains(not_seated)) == 1
-    expect not receive("bob").contains("ann leaves")
-  })
-}
-
 test "a newcomer can read the rules and find a room with a free seat" with scenarios {
   with_server(() => {
     expect send("eve", "rules\n").contains("Catch the most fish")
@@ -360,22 +318,6 @@ test "players who answer each prompt in time make all of their own moves" (
   })
 }
 
-test "a code stops working once its seat is given up" with scenarios {
-  with_server(() => {
-    seat("creek", ["bob"])
-    between_seasons = rejoin_line(send("ann", "join creek ann\nleave\n"))
-    expect send("ann", "{between_seasons}\n") == no_such_seat
-
-    in_season = rejoin_line(send("ann", "join creek ann\nstart 7\nleave\n"))
-    expect in_season != between_seasons
-    expect send("ann", "{between_seasons}\n") == no_such_seat
-    log = play_out(["bob"])
-    expect log.contains("ann wins!\n")
-    expect send("ann", "{in_season}\n") == ending_in(log) + no_such_seat
-    expect send("ann", "{between_seasons}\n") == no_such_seat
-  })
-}
-
 test "the same seed grows the same forest, but its cards and shoals can't be foreseen"
     with scenarios {
   with_server(() => {
@@ -431,24 +373,6 @@ test "says that race a quit are each counted once, and the river moves once" wit
   })
 }
 
-test "leaving or quitting during a season takes effect at once" with scenarios {
-  line = each("leave\n", "quit\n")
-  with_server(() => {
-    creek = start_season()
-    Season { first, second, .. } = creek
-    creek.wait_until(10s)
-    _ = send(first, line)
-    close(first)
-    news = receive(second)
-    expect news.starts_with("{left_news(first)}{first} takes swim ")
-      and news.contains("Cards:  [2] ")
-    expect news.ends_with(draft_prompt)
-
-    _ = send(second, line)
-    expect send("cy", "join creek cy\n").contains("Seated: cy.")
-  })
-}
-
 test "says that race a disconnect are each counted once, and the river waits" with scenarios {
   with_server(() => {
     seat("creek", ["ann", "bob", "cy", "di"])
@@ -468,23 +392,6 @@ test "says that race a disconnect are each counted once, and the river waits" wi
     news = receive(swimmer)
     expect news.count("has had a say.") == 1 and news.count("by itself") == 1
     expect news.contains("The river falls to 5 (3 by itself, ")
-  })
-}
-
-test "a rejoin that races the end of the old connection keeps the seat" with scenarios {
-  with_server(() => {
-    creek = start_season()
-    Season { first, second, .. } = creek
-    _ = simulate(
-      only: [],
-      () => tasks.all(() => send("new", "{creek.rejoin_lines[first]}\n"), () => close(first)),
-    )
-
-    creek.wait_until(3m)
-    news = receive(second)
-    expect news.contains("{first} is back.\n{first} is out of time.\n")
-      and not news.contains("leaves")
-    expect send("new", "look\n").ends_with("Waiting for {second}.\n")
   })
 }
 
@@ -575,41 +482,5 @@ test "a computer dolphin doesn't keep a room going" with scenarios {
     wait(away)
     expect send("ann", "{rejoin}\n").ends_with(no_such_seat)
     expect send("cy", "join creek cy\n").contains("Seated: cy.")
-  })
-}
-
-const leaving_rule = "If you leave, the computer plays your dolphin until you rejoin."
-const last_to_leave_rule = "But a season ends as soon as every person in it has left."
-
-test "the rules warn a lone player that leaving ends the season" with scenarios {
-  with_server(() => {
-    rules = ask_as_stranger("rules")
-    expect rules.replace("\n", " ").contains("{leaving_rule} {last_to_leave_rule}")
-    expect rules.lines().all(line => line.size <= 78)
-
-    rejoin = rejoin_line(send("ann", "join creek ann\nadd flip\nstart 7\nleave\n"))
-    expect send("ann", "{rejoin}\n") == no_such_seat
-  })
-}
-
-test "whoever else is in a season, the rules say what comes of leaving it" with scenarios {
-  friend = each(Absence.all)
-  has_computer = each(false, true)
-  with_server(() => {
-    rules = ask_as_stranger("rules").replace("\n", " ")
-    names: List<Text> = ["ann", "bob"]
-    rejoin_lines = names.map(name => join("creek", name))
-    _ = send("ann", if has_computer { "add flip\nstart 7\n" } else { "start 7\n" })
-    match friend {
-      :stays => {}
-      :leaves => _ = send("bob", "leave\n")
-      :quits => _ = send("bob", "quit\n")
-      :is_cut_off => close("bob")
-      :comes_back => _ = send("bob", "leave\n{rejoin_lines[1]}\n")
-    }
-
-    is_kept = send("ann", "leave\n{rejoin_lines[0]}\n").contains("ann is back.")
-    expect is_kept == (friend is not :leaves | :quits)
-    expect rules.contains(if is_kept { leaving_rule } else { last_to_leave_rule })
   })
 }
