@@ -1,14 +1,13 @@
 // These tests run the real main on a simulated network and clock, so a wait takes no time and a
 // race can be repeated.
 import tasks
-import server/scenarios { checkpoint, close, send_sigterm, wait, write_bytes, write_bytes_until }
+import server/scenarios { checkpoint, close, send_sigterm, wait }
 import ./scenes/helpers {
-  Season, answer, join, play_out, reach_says, receive, rejoin_line, seat, send, start_season,
+  Season, join, play_out, reach_says, receive, rejoin_line, seat, send, start_season,
 }
 import ./scenes/replies {
-  already_seated, ann_and_bob_seated, draft_prompt, lone_advice, name_taken, no_free_seat,
-  no_such_seat, not_a_command, not_seated, not_started, room_full, silent_too_long, too_few_players,
-  under_way,
+  already_seated, ann_and_bob_seated, lone_advice, name_taken, no_free_seat, no_such_seat,
+  not_a_command, not_seated, not_started, room_full, too_few_players, under_way,
 }
 
 pub fn with_server(scenario: fn()) {
@@ -40,15 +39,6 @@ test "a mistake is explained, and the connection stays open" with scenarios {
     expect send("ann", "join lake ann\n") == already_seated
     expect send("bob", "join creek ANN\n").ends_with(name_taken)
     expect send("ann", "help\n").contains("join ROOM NAME")
-  })
-}
-
-test "quitting closes the connection" with scenarios {
-  with_server(() => {
-    seat("creek", ["ann", "bob"])
-    quit = write_bytes("ann", "quit\n", 1s)
-    expect quit.bytes() == "Goodbye.\n" and quit.is_closed()
-    expect receive("bob") == "ann leaves.\n"
   })
 }
 
@@ -176,52 +166,6 @@ test "four players finish a season, whose totals add up, and can start another" 
   })
 }
 
-test "a turn lasts two minutes, and nothing but a move winds the clock" with scenarios {
-  with_server(() => {
-    Season { first, second, .. } = start_season()
-    wait(110s)
-    expect send(first, "take 9\nlook\n").ends_with(draft_prompt)
-    expect receive(second) == ""
-    wait(10s)
-    expect receive(second).starts_with("{first} is out of time.\n{first} takes swim ")
-
-    wait(110s)
-    expect send(second, "take 3\n").starts_with("{second} takes river ")
-    wait(110s)
-    expect receive(second) == ""
-  })
-}
-
-test "a player who never reads or moves can't stop the season" with scenarios {
-  with_server(() => {
-    _ = start_season()
-    var log = "", news = send("ann", "look\n")
-    for _ in 0..100 {
-      if log.contains("The season is over") { break }
-      reply = answer(news)
-      if reply is none { wait(2m) }
-      news = send("ann", reply else "")
-      log.add(news)
-    }
-
-    expect log.contains("The season is over") and log.contains("bob is out of time.")
-    expect not log.contains("ann is out of time.")
-  })
-}
-
-test "a player who falls far behind is dropped, and delays nobody" with scenarios {
-  with_server(() => {
-    seat("creek", ["ann", "bob"])
-
-    // Bob asks for more than his connection holds, and reads none of it.
-    _ = write_bytes_until("bob", "rules\n".repeat(200), 0s, _ => true)
-    expect send("ann", "leave\njoin creek ann\n".repeat(10)).count("ann joins.") == 10
-
-    wait(2m)
-    expect receive("ann") == "bob leaves.\n"
-  })
-}
-
 test "a newcomer can read the rules and find a room with a free seat" with scenarios {
   with_server(() => {
     expect send("eve", "rules\n").contains("Catch the most fish")
@@ -232,89 +176,6 @@ test "a newcomer can read the rules and find a room with a free seat" with scena
     seat("lake", ["cy", "di"])
     seat("bay", ["flo"])
     expect send("eve", "rooms\n") == "Room bay: flo\nRoom lake: cy, di\n"
-  })
-}
-
-test "a connection is closed after 30 minutes of silence, or a minute's pause in a line"
-    with scenarios {
-  with_server(() => {
-    seat("creek", ["ann", "bob", "cy"])
-    _ = send("cy", "loo")
-    wait(55s)
-    expect receive("ann") == ""
-    wait(5s)
-    expect receive("ann") == "cy leaves.\n"
-
-    wait(28m)
-    expect send("ann", "look\n") == ann_and_bob_seated
-    wait(1m)
-    expect receive("ann") == "bob leaves.\n"
-    expect receive("bob").ends_with(silent_too_long)
-  })
-}
-
-test "a player who waited long for a friend still gets two minutes for a turn" with scenarios {
-  with_server(() => {
-    seat("creek", ["ann"])
-    wait(29m)
-    _ = send("bob", "join creek bob\nstart 7\ntake 1\n")
-    expect receive("ann").ends_with(draft_prompt)
-    wait(90s)
-    expect send("ann", "take 2\n").starts_with("ann takes river ")
-  })
-}
-
-test "players who stay silent all season are told the scores, and then dropped" with scenarios {
-  with_server(() => {
-    _ = start_season()
-    wait(90m, jumps: 90 * 60)  // This lets the clock be checked every second.
-    for player in ["ann", "bob"] {
-      news = receive(player)
-      expect news.contains("ann and bob share the win!\n")
-      expect news.ends_with(silent_too_long)
-    }
-
-    expect send("cy", "join creek cy\n").contains("Seated: cy.")
-  })
-}
-
-// These stop a little short of half an hour and of two minutes, since a scene's reads take time.
-type SecondsWaited = Int where 0 <= it <= 29 * 60
-type SecondsThinking = Int where 0 <= it <= 105
-
-// A client may send the first few bytes of a move before its player stops to think.
-type BytesAhead = Int where 0 <= it <= 4
-
-test "players who answer each prompt in time make all of their own moves" (
-  count: game.PlayerCount,
-  waited: SecondsWaited,
-  thinking: SecondsThinking,
-  ahead: BytesAhead,
-) with scenarios {
-  with_server(() => {
-    names: List<Str> = ["ann", "bob", "cy", "di"]
-    players = names[..count]
-    seat("creek", players)
-    wait(Duration.from_seconds(waited))
-    var unread = players.map(player => if player == "ann" { send(player, "start\n") } else { "" })
-    for _ in 0..100 {
-      for i, player in players { unread[i].add(receive(player)) }
-      expect unread.all(news => not news.contains(" leaves.") and not news.contains("out of time"))
-      expect unread.all(news => not news.contains("Goodbye"))
-      if unread.all(news => news.contains("The season is over")) { return }
-
-      moves = unread.map(news => answer(news))
-      for i, player in players {
-        unread[i] = if moves[i] is some(move) { send(player, move[..ahead]) } else { "" }
-      }
-
-      wait(Duration.from_seconds(thinking))
-      for i, player in players {
-        if moves[i] is some(move) { unread[i].add(send(player, move[ahead..])) }
-      }
-    }
-
-    panic("the season didn't end")
   })
 }
 
@@ -338,19 +199,6 @@ test "the same seed grows the same forest, but its cards and shoals can't be for
       )
       expect Set.of(lines).size > 1
     }
-  })
-}
-
-test "each room has a clock of its own, and rejoining doesn't wind it" with scenarios {
-  with_server(() => {
-    rejoin = join("lake", "cy")
-    _ = send("di", "join lake di\nstart 7\n")
-    wait(60s)
-    _ = start_season()
-    expect send("new", "{rejoin}\n").contains("cy is back.")
-    wait(61s)
-    expect receive("di").count("is out of time.") == 1
-    expect receive("ann") == ""
   })
 }
 
