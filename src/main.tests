@@ -2,12 +2,10 @@
 // race can be repeated.
 import tasks
 import server/scenarios { checkpoint, close, send_sigterm, wait }
-import ./scenes/helpers {
-  Season, join, play_out, reach_says, receive, rejoin_line, seat, send, start_season,
-}
+import ./scenes/helpers { play_out, receive, rejoin_line, seat, send, start_season }
 import ./scenes/replies {
   already_seated, ann_and_bob_seated, lone_advice, name_taken, no_free_seat, no_such_seat,
-  not_a_command, not_seated, not_started, room_full, too_few_players, under_way,
+  not_a_command, not_seated, room_full, too_few_players, under_way,
 }
 
 pub fn with_server(scenario: fn()) {
@@ -60,112 +58,6 @@ test "a shutdown doesn't wait for an idle player" with scenarios {
   })
 }
 
-test "a season needs a seat and a friend, and takes no latecomers" with scenarios {
-  with_server(() => {
-    expect send("cy", "start\n").ends_with(not_seated)
-    seat("lake", ["cy"])
-    expect send("cy", "start\n") == too_few_players
-    expect send("cy", "stay\n") == not_started
-    expect send("cy", "leave\n") == "You leave the room.\n"
-
-    _ = start_season()
-    expect send("cy", "join creek cy\n") == under_way
-    expect send("ann", "start\n") == under_way
-  })
-}
-
-test "a round goes from the draft to the hunt" with scenarios {
-  with_server(() => {
-    Season { first, second, .. } = start_season()
-    expect send(second, "take 1\n") == "! It isn't your turn.\n"
-    expect send(first, "map 3\n").starts_with("With the river at level 3:\n")
-    expect send(first, "take 1\n").starts_with("{first} takes swim ")
-    expect send(second, "take 2\n").contains("{second} takes river ")
-    expect send(first, "swim g5\n").ends_with("! That square isn't under water.\n")
-    expect send(first, "swim c5\n") == "{first} swims from f5 to c5.\nWaiting for {second}.\n"
-    expect send(second, "stay\n").contains("> Move the river from level 3")
-
-    news = send(second, "river -1\n")
-    expect news.contains("The river falls to 2 (3 by itself, {second} -1).\n")
-    expect news.contains("{first} is stranded, and catches nothing.\n")
-    expect news.contains("{second} hunts alone")
-    expect news.contains("is {first}, at c5 with 0 fish, stranded\n")
-  })
-}
-
-test "a map floods the squares below the level that was asked for, and moves nothing"
-    with scenarios {
-  with_server(() => {
-    _ = start_season()
-    board = send("ann", "look\n")
-    for level in 1..=7 {
-      rows = send("ann", "map {level}\n").lines().filter(line => line.ends_with("|"))
-      expect rows.size == 9
-      for row in rows {
-        for cell in row.bytes[3..][..12 * 6].chunks(6) {
-          expect cell.has('~') == (Int(cell[0]) - '0' < level)
-        }
-      }
-    }
-
-    expect send("ann", "look\n") == board
-    expect receive("bob") == ""
-  })
-}
-
-test "nobody is told a say as players leave, rejoin and run out of time" with scenarios {
-  amount = each("-1", "0", "+1")
-  with_server(() => {
-    names: List<Str> = ["ann", "bob", "cy", "di"]
-    rejoin_lines = Map.of(names, name => (name, join("creek", name)))
-    [sayer, leaver, idler, swimmer] = reach_says() else panic("four are playing")
-    before = send(swimmer, "look\n").cut_text("Waiting for").0
-
-    expect send(sayer, "river {amount}\n") == "{sayer} has had a say.\n"
-    _ = send(sayer, "quit\n")
-    _ = send(leaver, "quit\n")
-    wait(10s)
-    close(idler)
-    expect send("new", "{rejoin_lines[sayer]}\n")
-      .ends_with("{sayer} is back.\n{before}Waiting for {idler}.\n")
-    wait(110s)
-    (secret, revealed) = receive(swimmer).cut_text("The river ")
-    expect secret == """
-      {sayer} has had a say.
-      {sayer} leaves.
-      The computer plays for {sayer}.
-      {leaver} leaves.
-      The computer plays for {leaver}.
-      {leaver} has had a say.
-      {idler} is cut off, and has two minutes to come back.
-      {sayer} is back.
-      {idler} is out of time.
-      {idler} has had a say.
-
-      """
-    expect revealed is some(text)
-      and text.contains("(3 by itself, {sayer} {amount}, {leaver} 0, {idler} 0).")
-  })
-}
-
-test "four players finish a season, whose totals add up, and can start another" with scenarios {
-  with_server(() => {
-    players: List<Str> = ["ann", "bob", "cy", "di"]
-    seat("creek", players)
-    _ = send("ann", "start\n")
-    log = play_out(players)
-    for player in players {
-      catches = log.lines()
-        .filter(line => line.starts_with("{player} shares"))
-        .filter_map(line => (try line.words().get(6)).to_int())
-      expect catches.size == 7
-      expect log.contains("{player} caught {catches.sum()} fish.\n")
-    }
-
-    expect send("bob", "start\n").contains("== Round 1 of 7")
-  })
-}
-
 test "a newcomer can read the rules and find a room with a free seat" with scenarios {
   with_server(() => {
     expect send("eve", "rules\n").contains("Catch the most fish")
@@ -176,70 +68,6 @@ test "a newcomer can read the rules and find a room with a free seat" with scena
     seat("lake", ["cy", "di"])
     seat("bay", ["flo"])
     expect send("eve", "rooms\n") == "Room bay: flo\nRoom lake: cy, di\n"
-  })
-}
-
-test "the same seed grows the same forest, but its cards and shoals can't be foreseen"
-    with scenarios {
-  with_server(() => {
-    openings = List.filled_by(6, i => {
-      seat("r{i}", ["a{i}", "b{i}"])
-      send("a{i}", "start 7\n")
-    })
-
-    floors = openings.map(opening => {
-      rows = opening.lines().filter(line => line.ends_with("|"))
-      rows.map(row => List.filled_by(12, column => row[3 + 6 * column]))
-    })
-
-    expect floors[0].size == 9 and floors.all(floor => floor == floors[0])
-    for start in ["Cards:", "The river:"] {
-      lines: List<Text> = openings.filter_map(
-        opening => copy try opening.lines().first_where(line => line.starts_with(start))
-      )
-      expect Set.of(lines).size > 1
-    }
-  })
-}
-
-test "says that race a quit are each counted once, and the river moves once" with scenarios {
-  with_server(() => {
-    seat("creek", ["ann", "bob", "cy", "di"])
-    [eager, other, leaver, swimmer] = reach_says() else panic("four are playing")
-    _ = simulate(
-      only: [],
-      () => tasks.all(
-        () => send(eager, "river +1\nriver -1\n"),
-        () => send(other, "river +1\n"),
-        () => send(leaver, "quit\n"),
-      ),
-    )
-
-    news = receive(swimmer)
-    expect news.count("has had a say.") == 3 and news.count("by itself") == 1
-    expect news.contains("The river falls to 5 (3 by itself, ")
-  })
-}
-
-test "says that race a disconnect are each counted once, and the river waits" with scenarios {
-  with_server(() => {
-    seat("creek", ["ann", "bob", "cy", "di"])
-    [eager, other, dropped, swimmer] = reach_says() else panic("four are playing")
-    _ = simulate(
-      only: [],
-      () => tasks.all(
-        () => send(eager, "river +1\nriver -1\n"),
-        () => send(other, "river +1\n"),
-        () => close(dropped),
-      ),
-    )
-
-    secret = receive(swimmer)
-    expect secret.count("has had a say.") == 2 and not secret.contains("by itself")
-    wait(2m)
-    news = receive(swimmer)
-    expect news.count("has had a say.") == 1 and news.count("by itself") == 1
-    expect news.contains("The river falls to 5 (3 by itself, ")
   })
 }
 

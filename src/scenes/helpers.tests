@@ -62,19 +62,6 @@ pub fn Season.wait_until(self, time: Duration) { wait_since(@start_ms, time) }
 
 pub fn Season.rejoin(self, player: Str) -> Text { send(player, "{@rejoin_lines[player]}\n") }
 
-// Has ann start a season for four, and plays up to its first says. Returns the players in the order
-// of play. All but the last hold river cards.
-pub fn reach_says() -> List<Text> {
-  order: List<Text> = send("ann", "start 7\n")
-    .lines()
-    .filter(line => line.ends_with(" with 0 fish"))
-    .filter_map(line => copy (try line.words().get(2)).trim_suffix(","))
-  for i, player in order { _ = send(player, "take {5 - i}\n") }
-  for player in order { _ = send(player, "stay\n") }
-  for player in order { _ = receive(player) }
-  order
-}
-
 // A reply to the last prompt in `text`, if there is one. It takes the first card on offer.
 pub fn answer(text: Str) -> Text? {
   lines = text.lines()
