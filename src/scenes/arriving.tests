@@ -1,11 +1,11 @@
 // A newcomer's first commands and mistakes, and taking a seat.
 import tasks
-import server/scenarios { close }
+import server/scenarios { close, write_bytes }
 import ../main { with_server }
 import ./helpers { receive, rejoin_line, seat, send, start_season }
 import ./replies {
   already_seated, ann_and_bob_seated, lone_advice, name_taken, no_free_seat, not_a_command,
-  room_full,
+  not_seated, not_started, room_full,
 }
 
 test "a newcomer can read the rules and find a room with a free seat" with scenarios {
@@ -28,6 +28,36 @@ test "a mistake is explained, and the connection stays open" with scenarios {
     expect send("ann", "join lake ann\n") == already_seated
     expect send("bob", "join creek ANN\n").ends_with(name_taken)
     expect send("ann", "help\n").contains("join ROOM NAME")
+  })
+}
+
+test "a command that's typed wrongly gets advice on how to type it" with scenarios {
+  with_server(() => {
+    _ = receive("ann")
+    for (typed, advice) in [
+      ("join creek", "Type join ROOM NAME, as in: join creek ann"),
+      ("rejoin creek", "Type rejoin ROOM CODE, with the code that you got when you joined."),
+      ("start -1", "Type start by itself, or with a seed that's 0 or more, as in: start 7"),
+      ("take", "Type take and the number in a card's brackets, as in: take 1"),
+      ("swim m1", "Type swim and a square from a1 to l9, as in: swim c4"),
+      ("river up", "Type river and how far to move it, as in: river -1"),
+    ] {
+      expect send("ann", "{typed}\n") == "! {advice}\n"
+    }
+
+    expect send("ann", "look around\n") == not_a_command
+  })
+}
+
+test "leaving needs a seat and a map needs a season, but quitting needs neither" with scenarios {
+  with_server(() => {
+    _ = receive("ann")
+    for line in ["leave\n", "map 3\n"] { expect send("ann", line) == not_seated }
+    quit = write_bytes("ann", "quit\n", 1s)
+    expect quit.bytes() == "Goodbye.\n" and quit.is_closed()
+
+    seat("creek", ["bob"])
+    expect send("bob", "map 3\n") == not_started
   })
 }
 

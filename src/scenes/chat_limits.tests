@@ -2,7 +2,7 @@
 import server/scenarios { checkpoint, close, wait }
 import ../main { with_server }
 import ./helpers { answer, join, receive, seat, send, wait_since }
-import ./replies { bad_chat, draft_prompt, said_by, too_fast, word_said_by }
+import ./replies { ann_and_bob_seated, bad_chat, draft_prompt, said_by, too_fast, word_said_by }
 
 fn chats(texts: [Text]) -> Text { texts.map(text => "chat {text}\n").join("") }
 
@@ -41,6 +41,17 @@ test "neither a new season nor rejoining resets the count of chats, and other co
     expect send("ann", "chat Hi.\n").ends_with(too_fast)
     expect send("ann", "look\n").ends_with(draft_prompt)
     expect send("ann", "take 2\n").starts_with("ann takes river ")
+  })
+}
+
+test "a player who leaves and joins again has five fresh chats" with scenarios {
+  with_server(() => {
+    seat("creek", ["ann", "bob"])
+    (six_chats, five_heard) = ("chat Hi.\n".repeat(6), "<bob> Hi.\n".repeat(5))
+    expect send("bob", six_chats) == five_heard + too_fast
+    _ = send("bob", "leave\njoin creek bob\n")
+    expect send("bob", six_chats) == five_heard + too_fast
+    expect receive("ann") == "{five_heard}bob leaves.\nbob joins. {ann_and_bob_seated}{five_heard}"
   })
 }
 

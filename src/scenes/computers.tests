@@ -3,7 +3,9 @@ import tasks
 import server/scenarios { close, wait }
 import ../main { with_server }
 import ./helpers { play_out, receive, rejoin_line, seat, send }
-import ./replies { name_taken, no_such_seat, not_seated, room_full, too_few_players, under_way }
+import ./replies {
+  name_taken, no_free_seat, no_such_seat, not_seated, room_full, too_few_players, under_way,
+}
 
 test "a lone player adds a computer dolphin, never waits for it, and removes it" with scenarios {
   with_server(() => {
@@ -71,6 +73,18 @@ test "when adds and a join race, one gets the last seat, and one of two removes 
     expect added.count(reply => reply.contains(room_full)) == 2
     expect removed.all(reply => reply.count("flip leaves.\n") == 1)
     expect removed.count(reply => reply.contains("! No computer dolphin")) == 1
+  })
+}
+
+test "a computer dolphin outstays whoever added it, but not the last person" with scenarios {
+  with_server(() => {
+    seat("creek", ["ann", "bob"])
+    _ = send("bob", "add flip\nleave\n")
+    _ = receive("ann")
+    expect send("ann", "look\n") == "Seated: ann, flip (computer). Type start to begin.\n"
+    expect send("bob", "rooms\n") == "Room creek: ann, flip (computer)\n"
+    _ = send("ann", "leave\n")
+    expect send("bob", "rooms\n") == no_free_seat
   })
 }
 

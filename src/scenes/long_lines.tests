@@ -5,10 +5,11 @@ import ./helpers { receive, seat, send }
 import ./replies { ann_and_bob_seated, bad_chat, too_long }
 
 test "padding around talk counts toward a line's 256 bytes" with scenarios {
+  ending = each("\n", "\r\n")
   with_server(() => {
     seat("creek", ["ann", "bob"])
-    expect send("ann", "chat Hi.".pad_end(256) + "\n") == "<ann> Hi.\n"
-    expect send("ann", "chat Hi.".pad_end(257) + "\n") == bad_chat
+    expect send("ann", "chat Hi.".pad_end(256) + ending) == "<ann> Hi.\n"
+    expect send("ann", "chat Hi.".pad_end(257) + ending) == bad_chat
     expect receive("bob") == "<ann> Hi.\n"
   })
 }

@@ -3,7 +3,9 @@ import tasks
 import server/scenarios { close, write_bytes }
 import ../main { with_server }
 import ./helpers { Season, join, play_out, receive, rejoin_line, seat, send, start_season }
-import ./replies { already_seated, ending_in, no_such_seat, not_seated, seat_taken }
+import ./replies {
+  already_seated, ann_and_bob_seated, ending_in, lone_advice, no_such_seat, not_seated, seat_taken,
+}
 
 test "only a player's own code gets their seat back" with scenarios {
   with_server(() => {
@@ -34,6 +36,19 @@ test "a code stops working once its seat is given up" with scenarios {
     expect log.contains("ann wins!\n")
     expect send("ann", "{in_season}\n") == ending_in(log) + no_such_seat
     expect send("ann", "{between_seasons}\n") == no_such_seat
+  })
+}
+
+test "a code works in capitals, and takes the seat from an open connection between seasons"
+    with scenarios {
+  with_server(() => {
+    rejoin = join("creek", "ann")
+    seat("creek", ["bob"])
+    for connection in ["ann", "new"] { _ = receive(connection) }
+    expect send("new", "{rejoin.upper_ascii()}\n") == "ann is back.\n{ann_and_bob_seated}"
+    expect receive("bob") == "ann is back.\n"
+    expect receive("ann") == seat_taken
+    expect send("ann", "join lake ann\n").ends_with("ann joins. Seated: ann. {lone_advice}\n")
   })
 }
 
