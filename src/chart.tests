@@ -1,7 +1,4 @@
-import random
-import ./forest
-
-fn opening() -> Game { Game(forest.grow(7), 2, random.new(1)) }
+import ./helpers { opening }
 
 // This also pins seed 7's forest, which players may have noted and want to play again.
 test "low water splits the forest into pools" {

@@ -1,7 +1,7 @@
 import random
 import ./forest
-import ./game { PlayerCount, in_forest_7, model_steps }
-import ./helpers { square_named }
+import ./game { PlayerCount }
+import ./helpers { in_forest_7, model_steps, square_named }
 
 // Makes each move for whoever is next.
 fn after(take game: Game, moves: [Move]) -> Game {
@@ -63,15 +63,15 @@ test "a stranded computer plans from where it will be carried" {
 data ModelPlan { worth: Int, number: Int, steps: Int, square: Square, say: Int }
 
 fn model_lead(game: Game, seat: Int, squares: [Int], level: Int) -> Int {
-  heights: List<Int> = game.floor.heights.map(height => Int(height))
   var catches: List<Int> = squares.map(start => {
-    pool = model_steps(heights, level, start)
+    pool = model_steps(game.floor, level, start)
     hunters = squares.count(square => pool.has(square))
     if hunters == 0 { 0 } else { pool.keys().sum(square => game.fish[square]) / hunters }
   })
 
   own = catches.remove(seat)
-  own - catches.sorted()[catches.size - 1] - if heights[squares[seat]] >= level { 3 } else { 0 }
+  is_dry = game.floor.heights[squares[seat]] >= level
+  own - catches.sorted()[catches.size - 1] - if is_dry { 3 } else { 0 }
 }
 
 fn model_square(game: Game, square: Int) -> Int {
@@ -80,7 +80,6 @@ fn model_square(game: Game, square: Int) -> Int {
 }
 
 fn model_plans(game: Game, seat: Int) -> List<ModelPlan> {
-  heights: List<Int> = game.floor.heights.map(height => Int(height))
   var squares: List<Int> = game.dolphins.map(dolphin => model_square(game, dolphin.square))
   start = squares[seat]
   has_swim = game.phase is not :say and start == game.dolphins[seat].square
@@ -98,7 +97,7 @@ fn model_plans(game: Game, seat: Int) -> List<ModelPlan> {
       :river(say) => (3, say)
     }
 
-    for square, steps in model_steps(heights, game.level, start) {
+    for square, steps in model_steps(game.floor, game.level, start) {
       if steps > limit or (steps > 0 and not has_swim) { continue }
       squares[seat] = square
       for say in -size..=size {

@@ -1,48 +1,19 @@
-import ./helpers { square_named }
+import ./helpers { model_steps }
 
-// The top row is a river (a1, b1), a bank (c1), a hollow (d1, e1) and a shallow (f1). The rest is
-// high ground, apart from l9. Shoals arrive at a1 and l9, so the hollow holds only its 11 fish.
-fn small_game(squares: [Square], offer: List<Card?>) -> Game {
-  var heights: forest.Heights = [7; square_count]
-  for square, height in [0, 0, 4, 1, 2, 3] { heights[square] = height }
-  heights[square_count - 1] = 1
-  var fish: Fish = [0; square_count]
-  fish[3] = 11
-  seats: List<Seat> = List.filled_by(squares.size, seat => seat)
-  Game {
-    floor: Forest { seed: 0, heights, river: [0], hollows: [square_count - 1] },
-    dolphins: squares.map(square => Dolphin { square }),
-    fish,
-    fish_arrived: 11,
-    offer,
-    order: seats,
-    waiting: seats,
-    luck: random.new(0),
-  }
-}
-
-// Seat 0 holds a swim of 4, and seat 1 a say of 2. The river is at 6, and will fall to 3 by itself.
-fn drafted_game(squares: [Square]) -> Game {
-  var game = small_game(squares, [:swim(4), :river(2), :river(1)])
-  _ = game.play(0, :draft(1))
-  _ = game.play(1, :draft(2))
-  game
-}
-
-// The start of a round in forest 7, in which seat 0 drafts first. Other modules' tests use this.
-pub fn in_forest_7(
-  offer: [Card] = [:swim(10), :river(1), :river(2)],
+// The start of a round, in which seat 0 drafts first. Only this module's tests may fill in a Game,
+// so helpers.tests sets up its positions with this too.
+pub fn position(
+  take floor: Forest,
+  squares: [Square],
+  fish: Fish,
+  offer: [Card],
   round: Round = 1,
   level: Level = 6,
-  squares: [Str] = ["f5", "f5"],
-  stock: [(Str, Size)] = [("j1", 12), ("h3", 9), ("h9", 6), ("b5", 2)],
 ) -> Game {
-  var fish: Fish = [0; square_count]
-  for (name, count) in stock { fish[square_named(name)] = count }
   seats: List<Seat> = List.filled_by(squares.size, seat => seat)
   Game {
-    floor: forest.grow(7),
-    dolphins: squares.map(name => Dolphin { square: square_named(name) }),
+    floor,
+    dolphins: squares.map(square => Dolphin { square }),
     fish,
     fish_arrived: fish.sum(),
     level,
@@ -52,6 +23,26 @@ pub fn in_forest_7(
     waiting: seats,
     luck: random.new(0),
   }
+}
+
+// The top row is a river (a1, b1), a bank (c1), a hollow (d1, e1) and a shallow (f1). The rest is
+// high ground, apart from l9. Shoals arrive at a1 and l9, so the hollow holds only its 11 fish.
+fn small_game(squares: [Square], offer: [Card]) -> Game {
+  var heights: forest.Heights = [7; square_count]
+  for square, height in [0, 0, 4, 1, 2, 3] { heights[square] = height }
+  heights[square_count - 1] = 1
+  var fish: Fish = [0; square_count]
+  fish[3] = 11
+  floor = Forest { seed: 0, heights, river: [0], hollows: [square_count - 1] }
+  position(floor, squares, fish, offer)
+}
+
+// Seat 0 holds a swim of 4, and seat 1 a say of 2. The river is at 6, and will fall to 3 by itself.
+fn drafted_game(squares: [Square]) -> Game {
+  var game = small_game(squares, [:swim(4), :river(2), :river(1)])
+  _ = game.play(0, :draft(1))
+  _ = game.play(1, :draft(2))
+  game
 }
 
 fn Game.play_defaults(edit self, count: Int) -> List<Event> {
@@ -129,27 +120,8 @@ test "default moves finish a season, after which nobody has a turn" (
   for seat in 0..players { expect game.play(seat, :stay) fails :not_your_turn }
 }
 
-// A plain model of the water, written from the spec. It calls none of the game's code, and returns
-// the number of steps to each square that's connected to `start`.
-pub fn model_steps(heights: [Int], level: Int, start: Int) -> Map<Int, Int> {
-  var steps = Map<Int, Int>(), queue = Deque<(Int, Int, Int)>()
-  queue.push_back((start % 12, start / 12, 0))
-  while queue.pop_front() is some((x, y, taken)) {
-    square = y * 12 + x
-    if x < 0 or x >= 12 or y < 0 or y >= 9 { continue }
-    if heights[square] >= level or steps.has(square) { continue }
-    steps[square] = taken
-    for (dx, dy) in [(1, 0), (-1, 0), (0, 1), (0, -1)] {
-      queue.push_back((x + dx, y + dy, taken + 1))
-    }
-  }
-
-  steps
-}
-
 // Tries random moves of the right kind until one is accepted, and checks each answer to a swim.
 fn Game.play_at_random(edit self, edit rng: random.Rng, edit said: Int) -> List<Event> {
-  heights: List<Int> = @floor.heights.map(height => Int(height))
   loop {
     seat = rng.choice(@waiting) else panic("somebody is always to move")
     move: Move = match @phase {
@@ -161,7 +133,7 @@ fn Game.play_at_random(edit self, edit rng: random.Rng, edit said: Int) -> List<
     var is_allowed: Bool? = none
     if move is :swim(end) {
       limit = if @card_of(seat) is :swim(steps) { steps } else { 3 }
-      needed = model_steps(heights, @level, @dolphins[seat].square).get(end)
+      needed = model_steps(@floor, @level, @dolphins[seat].square).get(end)
       is_allowed = seat == @waiting[0] and needed is some(steps) and steps <= limit
     }
 
@@ -177,8 +149,8 @@ fn Game.play_at_random(edit self, edit rng: random.Rng, edit said: Int) -> List<
 }
 
 test "random seasons agree with a plain model" (seed: u32, players: PlayerCount) {
-  var game = Game(forest.grow(seed), players, random.new(seed)), rng = random.stream(seed, 1)
-  heights: List<Int> = game.floor.heights.map(height => Int(height))
+  floor = forest.grow(seed)
+  var game = Game(floor, players, random.new(seed)), rng = random.stream(seed, 1)
   for natural in [3, 6, 4, 7, 3, 6, 2] {
     start = copy game
     expect start.order.map(seat => start.dolphins[seat].caught).is_sorted()
@@ -192,7 +164,7 @@ test "random seasons agree with a plain model" (seed: u32, players: PlayerCount)
     expect game.level == (natural + said).clamp(1, 7)
     expect outlook.0 <= game.level <= outlook.1
     for seat, dolphin in game.dolphins {
-      pool = model_steps(heights, game.level, dolphin.square)
+      pool = model_steps(floor, game.level, dolphin.square)
       hunters = game.dolphins.count(other => pool.has(other.square))
       share = if pool.is_empty() {
         0
@@ -236,8 +208,7 @@ test "the events of a random season add up to what really happened" (
           (level, speakers, said) = (after, [], 0)
         }
         :hunted(hauls) => for seat, haul in hauls {
-          heights: List<Int> = game.floor.heights.map(height => Int(height))
-          pool = model_steps(heights, level, told[seat].square)
+          pool = model_steps(game.floor, level, told[seat].square)
           expect haul.found == pool.keys().sum(square => fish[square])
           expect haul.hunters == told.count(dolphin => pool.has(dolphin.square))
           told[seat].caught += haul.caught

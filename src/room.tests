@@ -1,5 +1,4 @@
-import ./game { in_forest_7 }
-import ./helpers { square_named }
+import ./helpers { in_forest_7, square_named }
 
 // Clients 0 to 2 are seated.
 fn seated_room(now: MonotonicTime, has_computer: Bool) -> Room {

@@ -1,10 +1,9 @@
 import random
 import ./forest
 import ./game { Move, PlayerCount, Say }
+import ./helpers { opening }
 
 const players: List<Text> = ["ann", "bob"]
-
-fn opening() -> Game { Game(forest.grow(7), 2, random.new(1)) }
 
 fn told(happened: Event) -> Text { event(happened, opening(), players) }
 
