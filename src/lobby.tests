@@ -1,3 +1,32 @@
+data Seated { id: ClientId, code: Text }
+
+// Connects each player and seats them in the room, and empties their outboxes.
+fn Lobby.seat(edit self, edit tx: Tx, room_name: Name, names: [Name]) -> List<Seated> {
+  var players = List<Seated>()
+  for name in names {
+    id = @connect()
+    @join(edit tx, id, room_name, name)
+    reply = @take_outbox(id).text
+    code = reply.lines()[0].words().last() else panic("no code was given")
+    players.push(Seated { id, code })
+  }
+
+  for player in players { _ = @take_outbox(player.id) }
+  players
+}
+
+fn Lobby.start_season(
+  edit self,
+  edit tx: Tx,
+  room_name: Name,
+  has_computer: Bool = false,
+) -> List<Seated> {
+  players = @seat(edit tx, room_name, ["ann", "bob"])
+  if has_computer { @ask_room(edit tx, players[0].id, :add("flip")) }
+  @ask_room(edit tx, players[0].id, :start(7))
+  players
+}
+
 test "a long list of rooms is cut short, so that it fits in an outbox" {
   has_computers = each(false, true)
   var state = Lobby {}, tx = Tx.for_test()
@@ -25,70 +54,38 @@ test "a full outbox gets a last line, and nothing after it" {
 
 test "others' talk fills at most half of an outbox, and one player's backlog costs no other" {
   var state = Lobby {}, tx = Tx.for_test()
-  (ann, bob, cy) = (state.connect(), state.connect(), state.connect())
-  for (id, name) in [(ann, "ann"), (bob, "bob"), (cy, "cy")] {
-    state.join(edit tx, id, "creek", name)
-  }
-
-  for id in [ann, bob, cy] { _ = state.take_outbox(id) }
-
+  [ann, bob, cy] = state.seat(edit tx, "creek", ["ann", "bob", "cy"]) else panic("three are seated")
   remark = "x".repeat(114)
   heard = "<bob> {remark[..60]}\n<bob> {remark[60..]}\n"  // 256 of these make 32 KB.
   for _ in 0..600 {
-    state.chat(edit tx, bob, remark)
-    for id in [bob, cy] { expect state.take_outbox(id).text == heard }
+    state.chat(edit tx, bob.id, remark)
+    for reader in [bob, cy] { expect state.take_outbox(reader.id).text == heard }
     _ = tasks.sleep(3s)
   }
 
-  state.chat(edit tx, ann, "Hush!")
-  state.leave(edit tx, bob)
-  outbox = state.take_outbox(ann)
+  state.chat(edit tx, ann.id, "Hush!")
+  state.leave(edit tx, bob.id)
+  outbox = state.take_outbox(ann.id)
   expect outbox.text == "{heard.repeat(256)}<ann> Hush!\nbob leaves.\n" and not outbox.is_last
 }
 
 test "a chat is missed whole, even if its first line would fit" {
   var state = Lobby {}, tx = Tx.for_test()
-  (ann, bob) = (state.connect(), state.connect())
-  for (id, name) in [(ann, "ann"), (bob, "bob")] { state.join(edit tx, id, "creek", name) }
-  _ = state.take_outbox(ann)
+  [ann, bob] = state.seat(edit tx, "creek", ["ann", "bob"]) else panic("two are seated")
   news = "x".repeat(max_talk_backlog - 300)
-  state.tell(edit tx, ann, news)
-  for _ in 0..2 { state.chat(edit tx, bob, "y".repeat(180)) }
-  outbox = state.take_outbox(ann)
+  state.tell(edit tx, ann.id, news)
+  for _ in 0..2 { state.chat(edit tx, bob.id, "y".repeat(180)) }
+  outbox = state.take_outbox(ann.id)
   expect outbox.text == news + "<bob> {"y".repeat(60)}\n".repeat(3)
   expect outbox.without_talk() == news
 }
 
 test "leaving others' talk out of an outbox keeps the news and the player's own talk" {
   var state = Lobby {}, tx = Tx.for_test()
-  (ann, bob) = (state.connect(), state.connect())
-  for (id, name) in [(ann, "ann"), (bob, "bob")] { state.join(edit tx, id, "creek", name) }
-  _ = state.take_outbox(ann)
-  for speaker in [bob, ann, bob, bob] { state.chat(edit tx, speaker, "Hi.") }
-  state.leave(edit tx, bob)
-  expect state.take_outbox(ann).without_talk() == "<ann> Hi.\nbob leaves.\n"
-}
-
-data Seated { id: ClientId, code: Text }
-
-fn Lobby.start_season(
-  edit self,
-  edit tx: Tx,
-  room_name: Name,
-  has_computer: Bool = false,
-) -> List<Seated> {
-  var players = List<Seated>()
-  for name in ["ann", "bob"] {
-    id = @connect()
-    @join(edit tx, id, room_name, name)
-    reply = @take_outbox(id).text
-    code = reply.lines()[0].words().last() else panic("no code was given")
-    players.push(Seated { id, code })
-  }
-
-  if has_computer { @ask_room(edit tx, players[0].id, :add("flip")) }
-  @ask_room(edit tx, players[0].id, :start(7))
-  players
+  [ann, bob] = state.seat(edit tx, "creek", ["ann", "bob"]) else panic("two are seated")
+  for speaker in [bob, ann, bob, bob] { state.chat(edit tx, speaker.id, "Hi.") }
+  state.leave(edit tx, bob.id)
+  expect state.take_outbox(ann.id).without_talk() == "<ann> Hi.\nbob leaves.\n"
 }
 
 // Starts a season whose players are all cut off, and returns whether its room is kept.

@@ -1,25 +1,65 @@
 import ./helpers { in_forest_7, square_named }
 
-// Clients 0 to 2 are seated.
-fn seated_room(now: MonotonicTime, has_computer: Bool) -> Room {
-  var room = Room(), mail = List<Message>()
-  for client in 0..3 {
-    room.join(client, "p{client}", "code{client}", now, edit mail)
+// Each person's id is their seat, and their code is code0, code1 and so on. flip is a computer.
+fn seated_room(names: [Name], now: MonotonicTime) -> Room {
+  var room = Room(), ignored = List<Message>()
+  for seat, name in names {
+    if name == "flip" {
+      room.add_computer(name, now, edit ignored)
+    } else {
+      room.join(seat, name, "code{seat}", now, edit ignored)
+    }
   }
 
-  if has_computer { room.add_computer("flip", now, edit mail) }
   room
 }
 
-fn started_room(now: MonotonicTime, has_computer: Bool = false) -> Room {
-  var room = seated_room(now, has_computer), mail = List<Message>()
-  room.start(7, random.new(1), now, edit mail)
+// The names p0, p1 and so on.
+fn people(count: Size) -> List<Name> { List.filled_by(count, seat => "p{seat}") }
+
+fn started_room(names: [Name], now: MonotonicTime, seed: Seed = 7, luck: Int = 1) -> Room {
+  var room = seated_room(names, now), ignored = List<Message>()
+  room.start(seed, random.new(luck), now, edit ignored)
   room
+}
+
+// A room that has just reached a position.
+fn room_with(names: [Name], take position: Game, edit mail: List<Message>) -> Room {
+  now = Clock.monotonic()
+  var room = seated_room(names, now)
+  room.game = position
+  room.carry_on(now, edit mail)
+  room
+}
+
+// Plays up to the says of a round, with as many river cards taken as can be.
+fn room_at_says(seed: Seed, players: PlayerCount, round: Round, now: MonotonicTime) -> Room {
+  var room = started_room(people(players), now, seed, luck: seed), mail = List<Message>()
+  while room.running().round < round or room.running().phase is not :say {
+    last_card = room.running().offer.find_last_where(card => card is not none) else 0
+    move: Move = if room.running().phase is :draft {
+      :draft(last_card + 1)
+    } else {
+      room.running().default_move()
+    }
+
+    room.play(room.movers()[0], move, now, edit mail)
+  }
+
+  room
+}
+
+// Empties the mail, and returns what it held for one client.
+fn read_by(client: ClientId, edit mail: List<Message>) -> Text {
+  replace(edit mail, [])
+    .filter(message => message.to == client)
+    .map(message => message.text)
+    .join("")
 }
 
 test "what players are shown doesn't depend on a say until all the says are in" {
   now = Clock.monotonic()
-  var room = started_room(now), ignored = List<Message>()
+  var room = started_room(people(3), now), ignored = List<Message>()
   [first, second, third] = room.running().order else panic("three are playing")
   for (client, card) in [(first, 3), (second, 4), (third, 1)] {
     room.play(client, :draft(card), now, edit ignored)
@@ -65,7 +105,7 @@ test "a chat is refused exactly when its seat has had five passed on in the last
   pauses: List<Pause>,
 ) {
   var now = Clock.monotonic(), passed_on = List<(ClientId, MonotonicTime)>()
-  var room = started_room(now)
+  var room = started_room(people(3), now)
   for i, pause in pauses + pauses + pauses + pauses {
     now += Duration.from_seconds(pause)
     for speaker in [0, i % 3] {
@@ -106,7 +146,7 @@ test "new seats share 200 chats in any five minutes, which costs an older seat n
 
 test "a player who is cut off every three seconds always gets their seat back" {
   var now = Clock.monotonic()
-  var room = started_room(now), mail = List<Message>()
+  var room = started_room(people(3), now), mail = List<Message>()
   types_leave = each(false, true)
   for _ in 0..100 {
     if types_leave { room.leave(0, now, edit mail) } else { room.disconnect(0, now, edit mail) }
@@ -117,35 +157,8 @@ test "a player who is cut off every three seconds always gets their seat back" {
 
 test "nobody can rejoin as a computer dolphin, even with an empty code" {
   now = Clock.monotonic()
-  var room = Room(), mail = List<Message>()
-  room.join(0, "ann", "ann's", now, edit mail)
-  room.add_computer("flip", now, edit mail)
+  var room = seated_room(["ann", "flip"], now), mail = List<Message>()
   expect room.rejoin(1, each("", "flip"), now, edit mail) fails Refusal.no_such_seat
-}
-
-// A room that has reached a position. Each person's id is their seat, and flip is a computer.
-fn room_with(names: [Name], take position: Game, edit mail: List<Message>) -> Room {
-  now = Clock.monotonic()
-  var room = Room(), ignored = List<Message>()
-  for seat, name in names {
-    if name == "flip" {
-      room.add_computer(name, now, edit ignored)
-    } else {
-      room.join(seat, name, "{name}'s", now, edit ignored)
-    }
-  }
-
-  room.game = position
-  room.carry_on(now, edit mail)
-  room
-}
-
-// Empties the mail, and returns what it held for one client.
-fn read_by(client: ClientId, edit mail: List<Message>) -> Text {
-  replace(edit mail, [])
-    .filter(message => message.to == client)
-    .map(message => message.text)
-    .join("")
 }
 
 test "a computer dolphin moves as soon as it's its turn" {
@@ -199,7 +212,7 @@ test "the computer has a say for a player who leaves, and gives way when he rejo
   expect news.starts_with("bob leaves.\nThe computer plays for bob.\nbob has had a say.\n")
   expect news.contains("(4 by itself, ann {shown}, bob +2).\n")
 
-  _ = room.rejoin(1, "bob's", now, edit mail)
+  _ = room.rejoin(1, "code1", now, edit mail)
   while room.movers() == [0] { room.play(0, room.running().default_move(), now, edit mail) }
   expect room.running().round == 4 and read_by(0, edit mail).ends_with("Waiting for bob.\n")
 }
@@ -231,28 +244,6 @@ type Meanwhile =
 
 type SomeSeat = Int where 0 <= it < max_players
 type Amount = Int where -1 <= it <= 1  // Every river card allows these.
-
-// Plays up to the says of a round, with as many river cards taken as can be.
-fn room_at_says(seed: Seed, players: PlayerCount, round: Round, now: MonotonicTime) -> Room {
-  var room = Room(), mail = List<Message>()
-  for client in 0..players {
-    room.join(client, "p{client}", "code{client}", now, edit mail)
-  }
-
-  room.start(seed, random.new(seed), now, edit mail)
-  while room.running().round < round or room.running().phase is not :say {
-    last_card = room.running().offer.find_last_where(card => card is not none) else 0
-    move: Move = if room.running().phase is :draft {
-      :draft(last_card + 1)
-    } else {
-      room.running().default_move()
-    }
-
-    room.play(room.movers()[0], move, now, edit mail)
-  }
-
-  room
-}
 
 // Returns all that a step sends. A say is its `here` in the first world, and `there` in the other.
 fn Room.take_step(edit self, step: Meanwhile, is_here: Bool, now: MonotonicTime) -> List<Message> {
@@ -392,12 +383,9 @@ test "whoever comes and goes, the turn is with someone who is there or may come 
   steps: List<Step>,
 ) {
   var now = Clock.monotonic()
-  var room = if is_started {
-    started_room(now, has_computer)
-  } else {
-    seated_room(now, has_computer)
-  }
-
+  var names = people(3)
+  if has_computer { names.push("flip") }
+  var room = if is_started { started_room(names, now) } else { seated_room(names, now) }
   var cut_off_at = Map<Text, MonotonicTime>()
   for step in steps {
     var mail = List<Message>()
