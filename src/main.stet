@@ -6,11 +6,11 @@ import cli
 import net
 import tasks
 import server/listener
+import ./connection
 import ./game { Game }
 import ./lobby { Shared }
 import ./room { Room }
 import ./secrecy
-import ./talk
 
 // These are the only ways to make a move, and each one's claims say whom it may move for.
 claim never uses Game.play except [
@@ -33,10 +33,10 @@ fn main() {
     has_listened = listener.serve(
       address.host,
       address.port,
-      talk.options,
+      connection.options,
       port => Console.line("listening on {address.line_with_port(port)}"),
-      connection => talk.handle_connection(edit connection),
-      talk.send_goodbye,
+      client => connection.handle(edit client),
+      connection.send_goodbye,
       background: lobby.run_clock,
     )
     if not has_listened { tasks.quit(1) }

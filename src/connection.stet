@@ -28,7 +28,7 @@ fn disconnect(id: ClientId) {
   shared_state.change(Shared, (state, tx) => state.disconnect(edit tx, id))
 }
 
-pub fn handle_connection(edit connection: listener.Connection) {
+pub fn handle(edit connection: listener.Connection) {
   visit = Visit { id: shared_state.change(Shared, (state, _) => state.connect()) }
   tell(visit.id, greeting)
   var skipped: Skipped = :nothing
@@ -145,7 +145,7 @@ fn tell(id: ClientId, text: Str) {
 
 fn refuse(id: ClientId, advice: Str) { tell(id, "! {advice}\n") }
 
-// The listener calls this whenever a connection ends, unless handle_connection returned normally.
+// The listener calls this whenever a connection ends, unless `handle` returned normally.
 pub fn send_goodbye(socket: net.Conn, reason: listener.EndReason) {
   match reason {
     :full => _ = Net.write(socket, "The server is full. Try again later.\n")
