@@ -6,10 +6,10 @@ import tasks
 import server/listener
 import ./command { Command }
 import ./game { Illegal }
+import ./line_reader { LineReader }
 import ./lobby { Outbox, Shared }
 import ./room { ClientId, Refusal, SeatGone }
 
-const max_line_size = 256
 const greeting = "Welcome to The Flooded Forest. Type rules, help, or join ROOM NAME.\n"
 
 pub const options: listener.Options = listener.Options {
@@ -31,7 +31,7 @@ fn disconnect(id: ClientId) {
 pub fn handle(edit connection: listener.Connection) {
   visit = Visit { id: shared_state.change(Shared, (state, _) => state.connect()) }
   tell(visit.id, greeting)
-  var skipped: Skipped = :nothing
+  var reader = LineReader()
   loop {
     outbox = shared_state.change(Shared, (state, _) => state.take_outbox(visit.id))
     send_outbox(edit connection, outbox)
@@ -39,7 +39,13 @@ pub fn handle(edit connection: listener.Connection) {
 
     set_timeouts(edit connection, visit.id)
     connection.mark_idle()  // A shutdown doesn't wait for a connection that is between commands.
-    line = next_line(edit connection, visit.id, edit skipped) else continue
+    input = reader.next(
+      edit connection,
+      lobby.output_added.derive(visit.id),
+      () => shared_state.read(Shared, state => state.has_output(visit.id)),
+    )
+    if input is :long_chat { refuse(visit.id, command.chat_advice) }
+    :line(line) = input else continue
     if line.trim().is_empty() { continue }
 
     // A typing mistake mustn't cost a player the game, so a bad line leaves the connection open.
@@ -61,53 +67,6 @@ pub fn handle(edit connection: listener.Connection) {
 
     if parsed is :quit { return connection.send("Goodbye.\n") }
   }
-}
-
-// What has been skipped so far of the line that's arriving, because it's too long.
-type Skipped = nothing | padding | chat
-
-// Returns none if there may be output to send first. A line that's too long ends the connection,
-// unless it's talk. That's skipped in pieces, with news still sent between them, and then refused.
-fn next_line(
-  edit connection: listener.Connection,
-  id: ClientId,
-  edit skipped: Skipped,
-) -> List<u8>? {
-  input = connection.read_line_or(
-    max_line_size,
-    lobby.output_added.derive(id),
-    () => shared_state.read(Shared, state => state.has_output(id)),
-  ) catch :too_long {
-    skipped = skip_piece(edit connection, skipped)
-    return none
-  }
-
-  line = try input
-  if skipped is :nothing { return line }
-  if skipped is :padding and command.after_chat(line) is none { fail listener.EndReason.too_long }
-  skipped = :nothing
-  refuse(id, command.chat_advice)
-  none
-}
-
-// Skips some of a line that's too long, but never all that has arrived, so that a pause still
-// counts as being within a line.
-fn skip_piece(edit connection: listener.Connection, skipped: Skipped) -> Skipped {
-  if skipped is not :chat {
-    arrived = connection.buffered().cut('\n').0
-
-    // It takes this many bytes after the padding to tell chat from a longer word.
-    needed = "chat ".size
-    if arrived.trim_start().size < needed {
-      connection.skip(arrived.size - needed)
-      return :padding
-    }
-
-    if command.after_chat(arrived) is none { fail listener.EndReason.too_long }
-  }
-
-  connection.skip(max_line_size)
-  :chat
 }
 
 // A socket that stays full for a minute is closed, so others' talk mustn't be what fills it.
