@@ -8,7 +8,7 @@ import ./command { Command }
 import ./game { Illegal }
 import ./line_reader { LineReader }
 import ./lobby { Outbox, Shared }
-import ./room { ClientId, Refusal, SeatGone }
+import ./room { ClientId, Refusal }
 
 const greeting = "Welcome to The Flooded Forest. Type rules, help, or join ROOM NAME.\n"
 
@@ -58,10 +58,6 @@ pub fn handle(edit connection: listener.Connection) {
       match e {
         Refusal(reason) => refuse(visit.id, reason.advice)
         Illegal(reason) => refuse(visit.id, reason.advice)
-        SeatGone(gone) => {
-          tell(visit.id, gone.ending)
-          refuse(visit.id, Refusal.no_such_seat.advice)
-        }
       }
     }
 
@@ -102,7 +98,9 @@ fn tell(id: ClientId, text: Str) {
   shared_state.change(Shared, (state, tx) => state.tell(edit tx, id, text))
 }
 
-fn refuse(id: ClientId, advice: Str) { tell(id, "! {advice}\n") }
+fn refuse(id: ClientId, advice: Str) {
+  shared_state.change(Shared, (state, tx) => state.refuse(edit tx, id, advice))
+}
 
 // The listener calls this whenever a connection ends, unless `handle` returned normally.
 pub fn send_goodbye(socket: net.Conn, reason: listener.EndReason) {

@@ -102,6 +102,12 @@ pub fn Lobby.rejoin(edit self, edit tx: Tx, id: ClientId, room_name: Name, code:
   if @clients.at(id).room is not none { fail Refusal.already_seated }
   var mail = List<Message>()
   edit room = @rooms.get_to_edit(room_name) else fail Refusal.no_such_seat
+  if room.ending_missed_by(code) is some(ending) {
+    // This refuses without failing, since a failure would take the ending out of the outbox again.
+    @tell(edit tx, id, ending)
+    return @refuse(edit tx, id, Refusal.no_such_seat.advice)
+  }
+
   if room.rejoin(id, code, Clock.monotonic(), edit mail) is some(displaced) {
     @clients.at_to_edit(displaced).room = none
     @tell(edit tx, displaced, "Another connection has taken your seat, using your code.\n")
@@ -206,6 +212,10 @@ pub fn Lobby.tell(edit self, edit tx: Tx, id: ClientId, text: Str) {
   outbox.is_last = outbox.text.size + text.size > max_outbox_size
   outbox.text.add(if outbox.is_last { "You fell too far behind. Goodbye.\n" } else { text })
   tx.wake_all(output_added.derive(id))
+}
+
+pub fn Lobby.refuse(edit self, edit tx: Tx, id: ClientId, advice: Str) {
+  @tell(edit tx, id, "! {advice}\n")
 }
 
 fn Lobby.pass_on_talk(edit self, edit tx: Tx, id: ClientId, lines: Str) {

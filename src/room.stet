@@ -49,9 +49,6 @@ pub table Refusal  | advice: Str {
   not_started      | "No season is under way. Type start to begin one."
 }
 
-// Refuses a code whose seat went as the last season ended, with the ending that its player missed.
-pub data SeatGone { ending: Text }
-
 // The dolphin of a player who has left stays until the season is over.
 type Presence = connected(ClientId) | cut_off(until: MonotonicTime) | left | computer
 
@@ -83,8 +80,8 @@ fn Player.is_wait_over(self, now: MonotonicTime) -> Bool {
   @presence is :cut_off(until) and now >= until
 }
 
-// How a season ended, and who lost their seat without being told.
-data Ending { text: Text, missed_by: List<Player> }
+// How a season ended, and the codes of those who lost their seats without being told.
+data Ending { text: Text, missed_codes: List<Text> }
 
 // Tells one turn from the next. All of a round's says are one turn, which is no single seat's.
 data Turn { round: Round, phase: Phase, seat: Seat? }
@@ -262,14 +259,7 @@ pub fn Room.rejoin(
     @players.any(player => player.code == code and player.presence == :connected(client))
   }
 
-  seat = @players.find_where(player => player.has_code(code)) else {
-    if @last_ending is some(ending) and ending.missed_by.any(player => player.has_code(code)) {
-      fail SeatGone { ending: ending.text }
-    }
-
-    fail Refusal.no_such_seat
-  }
-
+  seat = @players.find_where(player => player.has_code(code)) else fail Refusal.no_such_seat
   if @players[seat].rejoins.try_take(arrival_limit, now) is :wait(_) {
     fail Refusal.too_many_rejoins
   }
@@ -549,7 +539,9 @@ fn Room.mark_as_left(edit self, seat: Seat, edit mail: List<Message>) {
 
 fn Room.make_move(edit self, seat: Seat, move: Move, edit mail: List<Message>) {
   for event in @running().play(seat, move) {
-    @announce(story.event(event, @running(), @names()), edit mail)
+    news = story.event(event, @running(), @names())
+    @announce(news, edit mail)
+    if event is :season_ended { @keep_ending(news) }
   }
 }
 
@@ -613,12 +605,26 @@ fn Room.carry_on(edit self, now: MonotonicTime, edit mail: List<Message>) {
   }
 }
 
-fn Room.end_season(edit self, edit mail: List<Message>) {
+// Keeps the news of a season's end for those who are away, and so are about to lose their seats.
+fn Room.keep_ending(edit self, news: Str) {
   @last_ending = Ending {
-    text: story.event(:season_ended, @running(), @names()).trim_start(),
-    missed_by: @players.filter(player => player.presence is :cut_off(_) | :left),
+    text: news.trim_start(),  // Its blank line set it off from the last hunt, which isn't kept.
+    missed_codes: @players.filter_map(player => if player.presence is :cut_off(_) | :left {
+      player.code
+    } else {
+      none
+    }),
   }
+}
 
+// How the last season ended, if the seat that had this code went as it did.
+pub fn Room.ending_missed_by(self, code: Str) -> Text? {
+  ending = try @last_ending
+  was_missed = ending.missed_codes.any(missed => sha256.constant_time_eq(missed, code))
+  if was_missed { ending.text } else { none }
+}
+
+fn Room.end_season(edit self, edit mail: List<Message>) {
   @game = none
   @turn = none
   @deadline = none

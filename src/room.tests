@@ -260,7 +260,11 @@ fn Room.take_step(edit self, step: Meanwhile, is_here: Bool, now: MonotonicTime)
       :preview(level) => mail.push(Message { to: 0, text: @preview(level) })
       :leave(seat) if clients.get(seat) is some(some(id)) => @leave(id, now, edit mail)
       :disconnect(seat) if clients.get(seat) is some(some(id)) => @disconnect(id, now, edit mail)
-      :rejoin(seat) => _ = @rejoin(seat + max_players, "code{seat}", now, edit mail)
+      :rejoin(seat) => {
+        (to, code) = (seat + max_players, "code{seat}")
+        if @ending_missed_by(code) is some(text) { mail.push(Message { to, text }) }
+        _ = @rejoin(to, code, now, edit mail)
+      }
       :wait(_) => {
         @end_waits(now, edit mail)
         @enforce_clock(now, edit mail)
@@ -273,7 +277,6 @@ fn Room.take_step(edit self, step: Meanwhile, is_here: Bool, now: MonotonicTime)
       text: match refusal {
         Refusal(reason) => reason.advice
         game.Illegal(reason) => reason.advice
-        SeatGone(gone) => gone.ending
       },
     })
   }
