@@ -7,7 +7,8 @@ import server/listener
 import ./command { Command }
 import ./game { Illegal }
 import ./line_reader { LineReader }
-import ./lobby { Outbox, Shared }
+import ./lobby { Shared }
+import ./outbox
 import ./room { ClientId, Refusal }
 
 const greeting = "Welcome to The Flooded Forest. Type rules, help, or join ROOM NAME.\n"
@@ -17,7 +18,7 @@ pub const options: listener.Options = listener.Options {
   read_timeout: 60s,
   shutdown_timeout: 4s,
   files_per_connection: 0,
-  memory_per_connection: 2 * lobby.max_outbox_size,
+  memory_per_connection: 2 * outbox.max_size,
   limits: tasks.Limits { cpu: :per_slice(10s), memory: 4 << 20 },
 }
 
@@ -33,9 +34,9 @@ pub fn handle(edit connection: listener.Connection) {
   tell(visit.id, greeting)
   var reader = LineReader()
   loop {
-    outbox = shared_state.change(Shared, (state, _) => state.take_outbox(visit.id))
-    send_outbox(edit connection, outbox)
-    if outbox.is_last { return }
+    output = shared_state.change(Shared, (state, _) => state.take_outbox(visit.id))
+    output.send(edit connection)
+    if output.is_last { return }
 
     set_timeouts(edit connection, visit.id)
     connection.mark_idle()  // A shutdown doesn't wait for a connection that is between commands.
@@ -63,13 +64,6 @@ pub fn handle(edit connection: listener.Connection) {
 
     if parsed is :quit { return connection.send("Goodbye.\n") }
   }
-}
-
-// A socket that stays full for a minute is closed, so others' talk mustn't be what fills it.
-fn send_outbox(edit connection: listener.Connection, outbox: Outbox) {
-  misses_talk = not outbox.talk.is_empty()
-    and Net.unacked_bytes(connection.socket) + outbox.text.size > lobby.max_talk_backlog
-  if misses_talk { connection.send(outbox.without_talk()) } else { connection.send(outbox.text) }
 }
 
 // In a season only the room's clock may hurry a player, since a closed connection can cost a turn.

@@ -74,7 +74,7 @@ test "whatever others type, and however fast, the news can't fill half of a play
     news = text.lines().filter(line => not line.starts_with("<"))
     if news.is_empty() { break }
     sent += news.sum(line => line.size + 1)
-    expect sent < lobby.max_outbox_size / 2
+    expect sent < outbox.max_size / 2
   }
 }
 

@@ -5,13 +5,8 @@ import random
 import shared_state { SharedState, Table, Tx, Visitor }
 import tasks
 import ./command { Name, Remark, Request }
+import ./outbox { Outbox }
 import ./room { ClientId, Message, Refusal, Room, differs_only_in_talk }
-
-// A client that falls further behind than this is disconnected.
-pub const max_outbox_size = 64 << 10
-
-// A client that's further behind than this misses others' talk, which leaves space for the news.
-pub const max_talk_backlog = max_outbox_size / 2
 
 // This keeps the list of rooms well within an outbox.
 const max_rooms_listed = 100
@@ -23,23 +18,6 @@ const max_unattended_rooms = 1000
 pub const output_added = tasks.Notify.new()
 
 pub shared port Shared = SharedState<Lobby>
-
-// If `is_last` is set, the connection ends once `text` is sent.
-pub data Outbox {
-  text: Text = "",
-  talk: List<(Size, Size)> = [],  // where each of the other players' chats starts and ends
-  is_last: Bool = false,
-}
-
-pub fn Outbox.without_talk(self) -> Text {
-  var kept = "", at = 0
-  for (start, end) in @talk {
-    kept.add(@text[at..start])
-    at = end
-  }
-
-  kept + @text[at..]
-}
 
 data Client { outbox: Outbox = Outbox {}, room: Name? = none }
 
@@ -207,10 +185,7 @@ pub fn Lobby.take_outbox(edit self, id: ClientId) -> Outbox {
 }
 
 pub fn Lobby.tell(edit self, edit tx: Tx, id: ClientId, text: Str) {
-  edit outbox = @clients.at_to_edit(id).outbox
-  if outbox.is_last { return }
-  outbox.is_last = outbox.text.size + text.size > max_outbox_size
-  outbox.text.add(if outbox.is_last { "You fell too far behind. Goodbye.\n" } else { text })
+  @clients.at_to_edit(id).outbox.add(text)
   tx.wake_all(output_added.derive(id))
 }
 
@@ -218,12 +193,9 @@ pub fn Lobby.refuse(edit self, edit tx: Tx, id: ClientId, advice: Str) {
   @tell(edit tx, id, "! {advice}\n")
 }
 
-fn Lobby.pass_on_talk(edit self, edit tx: Tx, id: ClientId, lines: Str) {
-  edit outbox = @clients.at_to_edit(id).outbox
-  end = outbox.text.size + lines.size
-  if outbox.is_last or end > max_talk_backlog { return }
-  outbox.talk.push((outbox.text.size, end))
-  @tell(edit tx, id, lines)
+fn Lobby.pass_on_talk(edit self, edit tx: Tx, id: ClientId, chat: Str) {
+  @clients.at_to_edit(id).outbox.add_talk(chat)
+  tx.wake_all(output_added.derive(id))
 }
 
 fn Lobby.deliver(edit self, edit tx: Tx, mail: [Message]) {

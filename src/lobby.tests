@@ -40,13 +40,13 @@ test "a long list of rooms is cut short, so that it fits in an outbox" {
 
   listed = state.list_rooms()
   expect listed.lines().size == max_rooms_listed + 1 and listed.ends_with("And 5 more.\n")
-  expect listed.size < max_outbox_size / 2
+  expect listed.size < outbox.max_size / 2
 }
 
 test "a full outbox gets a last line, and nothing after it" {
   var state = Lobby {}, tx = Tx.for_test()
   id = state.connect()
-  filler = "x".repeat(max_outbox_size)
+  filler = "x".repeat(outbox.max_size)
   for text in [filler[..], "one too many", "ignored"] { state.tell(edit tx, id, text) }
   expect state.take_outbox(id)
     == Outbox { text: "{filler}You fell too far behind. Goodbye.\n", is_last: true }
@@ -65,19 +65,19 @@ test "others' talk fills at most half of an outbox, and one player's backlog cos
 
   state.chat(edit tx, ann.id, "Hush!")
   state.leave(edit tx, bob.id)
-  outbox = state.take_outbox(ann.id)
-  expect outbox.text == "{heard.repeat(256)}<ann> Hush!\nbob leaves.\n" and not outbox.is_last
+  waiting = state.take_outbox(ann.id)
+  expect waiting.text == "{heard.repeat(256)}<ann> Hush!\nbob leaves.\n" and not waiting.is_last
 }
 
 test "a chat is missed whole, even if its first line would fit" {
   var state = Lobby {}, tx = Tx.for_test()
   [ann, bob] = state.seat(edit tx, "creek", ["ann", "bob"]) else panic("two are seated")
-  news = "x".repeat(max_talk_backlog - 300)
+  news = "x".repeat(outbox.max_talk_backlog - 300)
   state.tell(edit tx, ann.id, news)
   for _ in 0..2 { state.chat(edit tx, bob.id, "y".repeat(180)) }
-  outbox = state.take_outbox(ann.id)
-  expect outbox.text == news + "<bob> {"y".repeat(60)}\n".repeat(3)
-  expect outbox.without_talk() == news
+  waiting = state.take_outbox(ann.id)
+  expect waiting.text == news + "<bob> {"y".repeat(60)}\n".repeat(3)
+  expect waiting.without_talk() == news
 }
 
 test "leaving others' talk out of an outbox keeps the news and the player's own talk" {
