@@ -83,6 +83,9 @@ fn Player.is_wait_over(self, now: MonotonicTime) -> Bool {
 // How a season ended, and the codes of those who lost their seats without being told.
 data Ending { text: Text, missed_codes: List<Text> }
 
+// The present turn runs out at `deadline`.
+data TimedGame { game: Game, deadline: MonotonicTime }
+
 // Tells one turn from the next. All of a round's says are one turn, which is no single seat's.
 data Turn { round: Round, phase: Phase, seat: Seat? }
 
@@ -93,9 +96,7 @@ fn turn_in(game: Game) -> Turn {
 
 pub type Room {
   players: List<Player> = [],  // by seat
-  game: Game? = none,
-  turn: Turn? = none,               // the last one that the players were prompted for
-  deadline: MonotonicTime? = none,  // when that turn runs out
+  season: TimedGame? = none,   // the one that's under way
   joins: Window = Window(),
   newcomers_chats: Window = Window(),
   last_ending: Ending? = none,
@@ -131,7 +132,7 @@ spec fn is_gone(players: [Player], seat: Int, now: MonotonicTime) -> Bool {
 // unchanged. After it, only one who is connected or a computer has to keep a seat.
 spec fn keeps_seat(player: Player, seat: Int, after: Room) -> Bool {
   after.players.get(seat) == player
-    or (after.game is none
+    or (after.season is none
       and (player.presence is :left | :cut_off(_) or after.players.has(player)))
 }
 
@@ -141,36 +142,46 @@ spec fn keeps_seats(before: [Player], after: Room, leaver: ClientId?) -> Bool {
   }
 }
 
-spec fn is_past(deadline: MonotonicTime?, now: MonotonicTime) -> Bool {
-  deadline is some(end) and end <= now
+spec fn is_past_deadline(room: Room, now: MonotonicTime) -> Bool {
+  room.season is some(timed) and timed.deadline <= now
 }
 
 spec fn moves_left(room: Room) -> Int {
-  if room.game is some(running) { game.most_moves_left(running) } else { 0 }
+  if room.season is some(timed) { game.most_moves_left(timed.game) } else { 0 }
 }
 
 // A season never goes back to an earlier phase, or to a player who has moved in this one.
 spec fn is_no_earlier(before: Room, after: Room) -> Bool {
-  earlier = before.game else return true
-  later = after.game else return true
+  earlier = before.season?.game else return true
+  later = after.season?.game else return true
   if later.round != earlier.round { return later.round > earlier.round }
   if later.phase != earlier.phase { return Int(later.phase) > Int(earlier.phase) }
   later.waiting.all(seat => earlier.waiting.has(seat))
 }
 
 // Whether the season is over and only connected players and computers have seats, or else it waits
-// for no seat that the computer plays. The turn's two minutes began `now`, unless it's the same
-// turn as `before`.
-spec fn is_carried_on(before: Room, after: Room, now: MonotonicTime) -> Bool {
-  game = after.game else return after.deadline is none
-    and after.players.all(player => player.presence is :connected(_) | :computer)
+// for no seat that the computer plays.
+spec fn waits_only_for_people(room: Room) -> Bool {
+  game = room.season?.game
+    else return room.players.all(player => player.presence is :connected(_) | :computer)
 
-  game.phase is not :over
-    and (every seat in 0..game.dolphins.size {
-      not (game.is_turn_of(seat) and computer_plays(after.players, seat))
-    })
-    and after.turn == turn_in(game)
-    and after.deadline == if after.turn == before.turn { before.deadline } else { now + 2m }
+  game.phase is not :over and every seat in 0..game.dolphins.size {
+    not (game.is_turn_of(seat) and computer_plays(room.players, seat))
+  }
+}
+
+// Whether the turn's two minutes began `now`, unless it's the same turn as `before`.
+spec fn has_due_deadline(before: Room, after: Room, now: MonotonicTime) -> Bool {
+  later = after.season else return true
+  if before.season is some(earlier) and turn_in(earlier.game) == turn_in(later.game) {
+    later.deadline == earlier.deadline
+  } else {
+    later.deadline == now + 2m
+  }
+}
+
+spec fn is_carried_on(before: Room, after: Room, now: MonotonicTime) -> Bool {
+  waits_only_for_people(after) and has_due_deadline(before, after, now)
 }
 
 // Whether the game, the seats and the deadline are the same, and all else but the counts of chats.
@@ -200,9 +211,9 @@ pub fn Room.is_attended(self) -> Bool {
   @players.any(player => player.presence is :connected(_))
 }
 
-pub fn Room.is_under_way(self) -> Bool { @game is not none }
+pub fn Room.is_under_way(self) -> Bool { @season is not none }
 
-pub fn Room.has_free_seat(self) -> Bool { @game is none and @players.size < max_players }
+pub fn Room.has_free_seat(self) -> Bool { @season is none and @players.size < max_players }
 
 pub fn Room.join(
   edit self,
@@ -227,10 +238,10 @@ pub fn Room.remove_computer(edit self, name: Name, edit mail: List<Message>) {
   // Nobody loses a seat but the computer dolphin that's named, and that only between seasons.
   claim every seat, before in old @players {
     keeps_seat(before, seat, self)
-      or (@game is none and before.presence is :computer and before.name == name)
+      or (@season is none and before.presence is :computer and before.name == name)
   }
 
-  if @game is not none { fail Refusal.under_way }
+  if @season is not none { fail Refusal.under_way }
   seat = @players.find_where(player => player.presence is :computer and player.name == name)
     else fail Refusal.no_such_computer
   _ = @players.remove(seat)
@@ -277,15 +288,15 @@ pub fn Room.leave(edit self, client: ClientId, now: MonotonicTime, edit mail: Li
       and (computer_plays(old @players, seat) or is_seat_of(old @players, seat, client))
   }
 
-  claim old @game is none or @is_deserted() or is_carried_on(old self, self, now)
+  claim old @season is none or @is_deserted() or is_carried_on(old self, self, now)
   claim keeps_seats(old @players, self, leaver: client)
 
   seat = @seat_of(client)
   @mark_as_left(seat, edit mail)
-  if @game is none {
+  if @season is none {
     _ = @players.remove(seat)
   } else if not @is_deserted() {
-    @carry_on(now, edit mail)
+    @carry_on(@turn(), now, edit mail)
   }
 }
 
@@ -296,7 +307,7 @@ pub fn Room.disconnect(edit self, client: ClientId, now: MonotonicTime, edit mai
   claim keeps_seats(old @players, self, leaver: client)
 
   // The client's seat is held for two minutes from now, with the same code.
-  claim if @game is not none {
+  claim if @season is not none {
     any seat, before in old @players {
       before.presence == :connected(client)
         and @players
@@ -304,7 +315,7 @@ pub fn Room.disconnect(edit self, client: ClientId, now: MonotonicTime, edit mai
     }
   }
 
-  if @game is none { return @leave(client, now, edit mail) }
+  if @season is none { return @leave(client, now, edit mail) }
   seat = @seat_of(client)
   @players[seat].presence = :cut_off(now + time_to_come_back)
   @announce("{@players[seat].name} is cut off, and has two minutes to come back.\n", edit mail)
@@ -328,7 +339,7 @@ pub fn Room.end_waits(edit self, now: MonotonicTime, edit mail: List<Message>) {
   // Exactly those whose time is up leave.
   claim every seat, before in old @players {
     if is_gone(old @players, seat, now) {
-      @game is none or has_left(@players, seat)
+      @season is none or has_left(@players, seat)
     } else {
       keeps_seat(before, seat, self)
     }
@@ -352,7 +363,7 @@ pub fn Room.end_waits(edit self, now: MonotonicTime, edit mail: List<Message>) {
     if @players[seat].is_wait_over(now) { @mark_as_left(seat, edit mail) }
   }
 
-  if not @is_deserted() { @carry_on(now, edit mail) }
+  if not @is_deserted() { @carry_on(@turn(), now, edit mail) }
 }
 
 pub fn Room.start(
@@ -369,12 +380,12 @@ pub fn Room.start(
   claim if succeeds { is_carried_on(old self, self, now) }
   claim keeps_seats(old @players, self, leaver: none)
 
-  if @game is not none { fail Refusal.under_way }
+  if @season is not none { fail Refusal.under_way }
   count = PlayerCount.of(@players.size) else fail Refusal.too_few_players
   game = Game(forest.grow(seed), count, luck)
   @announce(story.board(game, @names()), edit mail)
-  @game = game
-  @carry_on(now, edit mail)
+  @season = TimedGame { game, deadline: now + turn_time }
+  @carry_on(none, now, edit mail)
 }
 
 pub fn Room.play(
@@ -394,12 +405,9 @@ pub fn Room.play(
   claim keeps_seats(old @players, self, leaver: none)
 
   // Whoever is next gets two minutes of their own, but a say buys the other speakers no time.
-  claim if succeeds
-      and old @game is some(before)
-      and old @turn == turn_in(before)
-      and @game is some(after) {
-    @deadline
-      == if move is :say(_) and after.round == before.round { old @deadline } else { now + 2m }
+  claim if succeeds and old @season is some(before) and @season is some(after) {
+    is_same_says = move is :say(_) and after.game.round == before.game.round
+    after.deadline == if is_same_says { before.deadline } else { now + 2m }
   }
 
   // A move that isn't refused is made, and the room refuses only what the game's rules do.
@@ -407,39 +415,43 @@ pub fn Room.play(
     Game.play(move: move) returned _ and moves_left(self) < moves_left(old self)
   }
 
-  claim if fails and old @game is some(game) {
+  claim if fails and old @season?.game is some(game) {
     any seat in 0..(old @players).size {
       is_seat_of(old @players, seat, client) and not is_legal(game, seat, move)
     }
   }
 
-  if @game is none { fail Refusal.not_started }
+  if @season is none { fail Refusal.not_started }
+  prompted = @turn()
   @make_move(@seat_of(client), move, edit mail)
-  @carry_on(now, edit mail)
+  @carry_on(prompted, now, edit mail)
 }
 
 pub fn Room.is_overdue(self, now: MonotonicTime) -> Bool {
-  @deadline is some(deadline) and now >= deadline
+  @season is some(timed) and now >= timed.deadline
 }
 
 // Moves for whoever has let their turn run out.
 pub fn Room.enforce_clock(edit self, now: MonotonicTime, edit mail: List<Message>) {
   claim before Game.play(position, seat, made) {
-    is_past(old @deadline, now)
-      and old @game is some(game)
+    is_past_deadline(old self, now)
+      and old @season?.game is some(game)
       and ((game.is_turn_of(seat) and is_default(position, made))
         or (computer_plays(old @players, seat) and is_best_move(position, seat, made)))
   }
 
-  claim if is_past(old @deadline, now) { is_carried_on(old self, self, now) }
+  claim if is_past_deadline(old self, now) { is_carried_on(old self, self, now) }
   claim keeps_seats(old @players, self, leaver: none)
 
   // Stalling can't hold up the season.
-  claim if is_past(old @deadline, now) and old @game is some(game) and not game.waiting.is_empty() {
+  claim if is_past_deadline(old self, now)
+      and old @season?.game is some(game)
+      and not game.waiting.is_empty() {
     moves_left(self) < moves_left(old self)
   }
 
   if not @is_overdue(now) { return }
+  prompted = @turn()
   for i, seat in @movers() {
     invariant moves_left(self) <= moves_left(old self) - i
 
@@ -447,16 +459,16 @@ pub fn Room.enforce_clock(edit self, now: MonotonicTime, edit mail: List<Message
     @make_default_move(seat, edit mail)
   }
 
-  @carry_on(now, edit mail)
+  @carry_on(prompted, now, edit mail)
 }
 
 pub fn Room.look(self, client: ClientId) -> Text {
-  game = @game else return @seating()
+  game = @season?.game else return @seating()
   story.board(game, @names()) + story.prompt(game, @seat_of(client), @names())
 }
 
 pub fn Room.preview(self, level: Level) -> Text {
-  game = @game else fail Refusal.not_started
+  game = @season?.game else fail Refusal.not_started
   "With the river at level {level}:\n{chart.at_level(game, level)}"
 }
 
@@ -504,11 +516,15 @@ pub fn Room.chat(edit self, client: ClientId, remark: Remark, now: MonotonicTime
   mail
 }
 
-fn Room.running(self) -> edit Game { @game else panic("a season is under way") }
+fn Room.timed(self) -> edit TimedGame { @season else panic("a season is under way") }
+
+fn Room.running(self) -> edit Game { @timed().game }
+
+fn Room.turn(self) -> Turn { turn_in(@running()) }
 
 fn Room.admit(edit self, take newcomer: Player, now: MonotonicTime, edit mail: List<Message>) {
   name = newcomer.name
-  if @game is not none { fail Refusal.under_way }
+  if @season is not none { fail Refusal.under_way }
   if @players.size >= max_players { fail Refusal.room_full }
   if @players.any(player => player.name == name) { fail Refusal.name_taken }
   if @joins.try_take(arrival_limit, now) is :wait(_) { fail Refusal.too_many_joins }
@@ -532,7 +548,7 @@ fn Room.count_chat(edit self, seat: Seat, now: MonotonicTime) {
 fn Room.mark_as_left(edit self, seat: Seat, edit mail: List<Message>) {
   @players[seat].presence = :left
   @announce("{@players[seat].name} leaves.\n", edit mail)
-  if @game is not none {
+  if @season is not none {
     @announce("The computer plays for {@players[seat].name}.\n", edit mail)
   }
 }
@@ -548,6 +564,7 @@ fn Room.make_move(edit self, seat: Seat, move: Move, edit mail: List<Message>) {
 fn Room.make_default_move(edit self, seat: Seat, edit mail: List<Message>) {
   claim 0 <= moves_left(self) < moves_left(old self)
   claim is_no_earlier(old self, self)
+  claim @season?.deadline == old @season?.deadline
 
   @make_move(seat, @running().default_move(), edit mail) catch _ {
     panic("the default move is legal for whoever has the turn")
@@ -557,6 +574,7 @@ fn Room.make_default_move(edit self, seat: Seat, edit mail: List<Message>) {
 fn Room.make_computer_move(edit self, seat: Seat, edit mail: List<Message>) {
   claim 0 <= moves_left(self) < moves_left(old self)
   claim is_no_earlier(old self, self)
+  claim @season?.deadline == old @season?.deadline
 
   @make_move(seat, computer.choose_move(@running(), seat), edit mail) catch _ {
     panic("the computer's move is legal")
@@ -565,7 +583,7 @@ fn Room.make_computer_move(edit self, seat: Seat, edit mail: List<Message>) {
 
 // The seats whose turn it is.
 fn Room.movers(self) -> List<Seat> {
-  claim if @game is some(game) and not game.waiting.is_empty() { not result.is_empty() }
+  claim if @season?.game is some(game) and not game.waiting.is_empty() { not result.is_empty() }
 
   game = @running()
   prove if game.waiting.first() is some(seat) {
@@ -575,13 +593,18 @@ fn Room.movers(self) -> List<Seat> {
   game.seats().filter(seat => game.is_turn_of(seat))
 }
 
-// Makes the computer's moves, and then prompts for the next turn or ends the season.
-fn Room.carry_on(edit self, now: MonotonicTime, edit mail: List<Message>) {
+// Makes the computer's moves, and then prompts for the next turn or ends the season. If it's still
+// the turn that the players were last `prompted` for, its clock runs on.
+fn Room.carry_on(edit self, prompted: Turn?, now: MonotonicTime, edit mail: List<Message>) {
   claim before Game.play(position, seat, made) {
     is_best_move(position, seat, made) and computer_plays(old @players, seat)
   }
 
-  claim is_carried_on(old self, self, now)
+  claim waits_only_for_people(self)
+  claim if @season is some(after) {
+    after.deadline == if turn_in(after.game) == prompted { old @season?.deadline } else { now + 2m }
+  }
+
   claim keeps_seats(old @players, self, leaver: none)
   claim moves_left(self) <= moves_left(old self)
   claim is_no_earlier(old self, self)
@@ -595,10 +618,8 @@ fn Room.carry_on(edit self, now: MonotonicTime, edit mail: List<Message>) {
   }
 
   if @running().phase is :over { return @end_season(edit mail) }
-  turn = turn_in(@running())
-  if @turn == turn { return }
-  @turn = turn
-  @deadline = now + turn_time
+  if @turn() == prompted { return }
+  @timed().deadline = now + turn_time
   for seat, player in @players {
     to = player.client() else continue
     mail.push(Message { to, text: story.prompt(@running(), seat, @names()) })
@@ -625,9 +646,7 @@ pub fn Room.ending_missed_by(self, code: Str) -> Text? {
 }
 
 fn Room.end_season(edit self, edit mail: List<Message>) {
-  @game = none
-  @turn = none
-  @deadline = none
+  @season = none
   @players.retain(player => player.presence is :connected(_) | :computer)
   @announce(@seating(), edit mail)
 }
@@ -673,7 +692,5 @@ pub fn loses_nothing(
   after.disconnect(client, cut_off_at, edit mail)
   after.end_waits(back_at, edit mail)
   after.enforce_clock(back_at, edit mail)
-  proof_only(
-    identical(after.game, room.game) and after.deadline == room.deadline and not after.is_deserted()
-  )
+  proof_only(identical(after.season, room.season) and not after.is_deserted())
 }

@@ -27,8 +27,8 @@ fn started_room(names: [Name], now: MonotonicTime, seed: Seed = 7, luck: Int = 1
 fn room_with(names: [Name], take position: Game, edit mail: List<Message>) -> Room {
   now = Clock.monotonic()
   var room = seated_room(names, now)
-  room.game = position
-  room.carry_on(now, edit mail)
+  room.season = TimedGame { game: position, deadline: now + turn_time }
+  room.carry_on(none, now, edit mail)
   room
 }
 
@@ -406,7 +406,7 @@ test "whoever comes and goes, the turn is with someone who is there or may come 
         }
         :leave(id) if seated.has(id) => room.leave(id, now, edit mail)
         :move(id) if seated.has(id) =>
-          room.play(id, room.game?.default_move() else :stay, now, edit mail)
+          room.play(id, room.season?.game.default_move() else :stay, now, edit mail)
         :add(id) => room.add_computer("p{id}", now, edit mail)
         :remove(id) => room.remove_computer("p{id}", edit mail)
         :start => room.start(7, random.new(1), now, edit mail)
@@ -425,7 +425,7 @@ test "whoever comes and goes, the turn is with someone who is there or may come 
     }
 
     expect mail.all(message => room.players.any(player => player.client() == message.to))
-    if room.game is none {
+    if room.season is none {
       expect room.players.all(player => (player.client() is none) == (player.code is none))
       cut_off_at = Map()
       continue
