@@ -134,7 +134,8 @@ pub fn Lobby.chat(edit self, edit tx: Tx, id: ClientId, remark: Remark) {
     }
   }
 
-  mail = @rooms.at_to_edit(@room_of(id)).chat(id, remark, Clock.monotonic())
+  var mail = List<Message>()
+  @rooms.at_to_edit(@room_of(id)).chat(id, remark, Clock.monotonic(), edit mail)
   for message in mail {
     Message { to, text } = message
     if to == id { @tell(edit tx, to, text) } else { @pass_on_talk(edit tx, to, text) }

@@ -197,6 +197,10 @@ pub spec fn differs_only_in_talk(before: Room, after: Room) -> Bool {
     }
 }
 
+spec fn added_to(before: [Message], after: [Message]) -> [Message] {
+  after[min(before.size, after.size)..]
+}
+
 pub fn Room.new() -> Room { Room {} }
 
 pub fn Room.is_deserted(self) -> Bool {
@@ -472,18 +476,27 @@ pub fn Room.preview(self, level: Level) -> Text {
   "With the river at level {level}:\n{chart.at_level(game, level)}"
 }
 
-pub fn Room.chat(edit self, client: ClientId, remark: Remark, now: MonotonicTime) -> List<Message> {
+pub fn Room.chat(
+  edit self,
+  client: ClientId,
+  remark: Remark,
+  now: MonotonicTime,
+  edit mail: List<Message>,
+) {
   claim differs_only_in_talk(old self, self)
+  claim if succeeds { mail == old mail + added_to(old mail, mail) } else { mail == old mail }
 
   // Talk goes to everyone who is connected in this room, and to nobody else.
   claim if succeeds {
     every player in @players {
-      if player.presence is :connected(to) { result.any(message => message.to == to) }
+      if player.presence is :connected(to) {
+        added_to(old mail, mail).any(message => message.to == to)
+      }
     }
   }
 
   claim if succeeds {
-    every message in result {
+    every message in added_to(old mail, mail) {
       @players.any(player => player.presence == :connected(message.to))
     }
   }
@@ -491,29 +504,29 @@ pub fn Room.chat(edit self, client: ClientId, remark: Remark, now: MonotonicTime
   // Each of them gets the whole chat in one message.
   claim if succeeds {
     any speaker in @players {
-      speaker.presence == :connected(client)
-        and every message in result { message.text == speech.quote(speaker.name, remark) }
+      speaker.presence == :connected(client) and every message in added_to(old mail, mail) {
+        message.text == speech.quote(speaker.name, remark)
+      }
     }
   }
 
   // A screen of 80 columns shows who spoke on every row.
   claim if succeeds {
     any speaker in @players {
-      speaker.presence == :connected(client)
-        and every message in result { has_label_on_every_row(message.text, "<{speaker.name}> ") }
+      speaker.presence == :connected(client) and every message in added_to(old mail, mail) {
+        has_label_on_every_row(message.text, "<{speaker.name}> ")
+      }
     }
   }
 
   // Nothing in it can write over that name, or run on into the next message.
   claim if succeeds {
-    every message in result { is_plain_lines(message.text) }
+    every message in added_to(old mail, mail) { is_plain_lines(message.text) }
   }
 
   seat = @seat_of(client)
   @count_chat(seat, now)
-  var mail = List<Message>()
   @announce(speech.quote(@players[seat].name, remark), edit mail)
-  mail
 }
 
 fn Room.timed(self) -> edit TimedGame { @season else panic("a season is under way") }

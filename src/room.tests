@@ -98,6 +98,13 @@ test "a room takes 20 joins in any minute, and each seat 20 rejoins of its own" 
   expect room.rejoin(30, "bob's", start + 1m, edit mail) == 29
 }
 
+// Returns how many players the chat is sent to.
+fn Room.say_hi(edit self, speaker: ClientId, now: MonotonicTime) -> Int {
+  var mail = List<Message>()
+  @chat(speaker, "Hi.", now, edit mail)
+  mail.size
+}
+
 // Chats come up to this many seconds apart, so that some are just 15 seconds after others.
 type Pause = Int where 0 <= it <= 5
 
@@ -110,9 +117,9 @@ test "a chat is refused exactly when its seat has had five passed on in the last
     now += Duration.from_seconds(pause)
     for speaker in [0, i % 3] {
       if passed_on.count(((who, time)) => who == speaker and now - time < 15s) == 5 {
-        expect room.chat(speaker, "Hi.", now) fails Refusal.too_many_chats
+        expect room.say_hi(speaker, now) fails Refusal.too_many_chats
       } else {
-        expect room.chat(speaker, "Hi.", now).size == 3
+        expect room.say_hi(speaker, now) == 3
         passed_on.push((speaker, now))
       }
     }
@@ -126,22 +133,22 @@ test "new seats share 200 chats in any five minutes, which costs an older seat n
   for i in 0..40 {
     now = start + 3s * i
     room.join(1, "bob", "bob's", now, edit mail)
-    for _ in 0..5 { expect room.chat(1, "Hi.", now).size == 2 }
-    expect room.chat(1, "Hi.", now) fails Refusal.too_many_chats
+    for _ in 0..5 { expect room.say_hi(1, now) == 2 }
+    expect room.say_hi(1, now) fails Refusal.too_many_chats
     room.leave(1, now, edit mail)
   }
 
   room.join(2, "cy", "cy's", start + 2m, edit mail)
   for _ in 0..5 {
-    expect room.chat(2, "Hi.", start + 134s) fails Refusal.too_many_chats
-    expect room.chat(0, "Hi.", start + 134s).size == 2
+    expect room.say_hi(2, start + 134s) fails Refusal.too_many_chats
+    expect room.say_hi(0, start + 134s) == 2
   }
 
-  for _ in 0..5 { expect room.chat(2, "Hi.", start + 135s).size == 2 }
+  for _ in 0..5 { expect room.say_hi(2, start + 135s) == 2 }
 
   room.join(3, "di", "di's", start + 299s, edit mail)
-  expect room.chat(3, "Hi.", start + 299s) fails Refusal.too_many_chats
-  expect room.chat(3, "Hi.", start + 5m).size == 3
+  expect room.say_hi(3, start + 299s) fails Refusal.too_many_chats
+  expect room.say_hi(3, start + 5m) == 3
 }
 
 test "a player who is cut off every three seconds always gets their seat back" {
