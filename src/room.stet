@@ -1,5 +1,7 @@
 // One room: its seats, and the season that's being played there. A room does no input or output.
 // It adds what it has to say to a list of messages, which the lobby delivers.
+part room_terms, room_proofs
+
 import random
 import rate_limit { Window, WindowLimit }
 import sha256
@@ -100,105 +102,6 @@ pub type Room {
   joins: Window = Window(),
   newcomers_chats: Window = Window(),
   last_ending: Ending? = none,
-}
-
-spec fn has_left(players: [Player], seat: Int) -> Bool {
-  players.get(seat) is some(player) and player.presence is :left
-}
-
-spec fn is_computer(players: [Player], seat: Int) -> Bool {
-  players.get(seat) is some(player) and player.presence is :computer
-}
-
-spec fn computer_plays(players: [Player], seat: Int) -> Bool {
-  is_computer(players, seat) or has_left(players, seat)
-}
-
-spec fn is_seat_of(players: [Player], seat: Int, client: ClientId) -> Bool {
-  players.get(seat) is some(player) and player.presence == :connected(client)
-}
-
-spec fn is_connected(players: [Player], seat: Int) -> Bool {
-  players.get(seat) is some(player) and player.presence is :connected(_)
-}
-
-// Whether a seat's player has left, or has been cut off for too long by `now`.
-spec fn is_gone(players: [Player], seat: Int, now: MonotonicTime) -> Bool {
-  player = players.get(seat) else return false
-  player.presence is :left or (player.presence is :cut_off(until) and until <= now)
-}
-
-// During a season, a player keeps the same seat, and so the same dolphin, and any wait for them is
-// unchanged. After it, only one who is connected or a computer has to keep a seat.
-spec fn keeps_seat(player: Player, seat: Int, after: Room) -> Bool {
-  after.players.get(seat) == player
-    or (after.season is none
-      and (player.presence is :left | :cut_off(_) or after.players.has(player)))
-}
-
-spec fn keeps_seats(before: [Player], after: Room, leaver: ClientId?) -> Bool {
-  every seat, player in before {
-    keeps_seat(player, seat, after) or (player.presence is :connected(client) and client == leaver)
-  }
-}
-
-spec fn is_past_deadline(room: Room, now: MonotonicTime) -> Bool {
-  room.season is some(timed) and timed.deadline <= now
-}
-
-spec fn moves_left(room: Room) -> Int {
-  if room.season is some(timed) { game.most_moves_left(timed.game) } else { 0 }
-}
-
-// A season never goes back to an earlier phase, or to a player who has moved in this one.
-spec fn is_no_earlier(before: Room, after: Room) -> Bool {
-  earlier = before.season?.game else return true
-  later = after.season?.game else return true
-  if later.round != earlier.round { return later.round > earlier.round }
-  if later.phase != earlier.phase { return Int(later.phase) > Int(earlier.phase) }
-  later.waiting.all(seat => earlier.waiting.has(seat))
-}
-
-// Whether the season is over and only connected players and computers have seats, or else it waits
-// for no seat that the computer plays.
-spec fn waits_only_for_people(room: Room) -> Bool {
-  game = room.season?.game
-    else return room.players.all(player => player.presence is :connected(_) | :computer)
-
-  game.phase is not :over and every seat in 0..game.dolphins.size {
-    not (game.is_turn_of(seat) and computer_plays(room.players, seat))
-  }
-}
-
-// Whether the turn's two minutes began `now`, unless it's the same turn as `before`.
-spec fn has_due_deadline(before: Room, after: Room, now: MonotonicTime) -> Bool {
-  later = after.season else return true
-  if before.season is some(earlier) and turn_in(earlier.game) == turn_in(later.game) {
-    later.deadline == earlier.deadline
-  } else {
-    later.deadline == now + 2m
-  }
-}
-
-spec fn is_carried_on(before: Room, after: Room, now: MonotonicTime) -> Bool {
-  waits_only_for_people(after) and has_due_deadline(before, after, now)
-}
-
-// Whether the game, the seats and the deadline are the same, and all else but the counts of chats.
-pub spec fn differs_only_in_talk(before: Room, after: Room) -> Bool {
-  identical(after, Room {
-    ..before,
-    players: after.players,
-    newcomers_chats: after.newcomers_chats,
-  })
-    and after.players.size == before.players.size
-    and every seat, player in after.players {
-      player == Player { ..before.players[seat], chats: player.chats }
-    }
-}
-
-spec fn added_to(before: [Message], after: [Message]) -> [Message] {
-  after[min(before.size, after.size)..]
 }
 
 pub fn Room.new() -> Room { Room {} }
@@ -687,23 +590,4 @@ fn Room.announce(self, text: Str, edit mail: List<Message>) {
   for player in @players {
     if player.client() is some(to) { mail.push(Message { to, text }) }
   }
-}
-
-// A player who is back within two minutes, and before the turn runs out, finds the game and its
-// deadline as they were. Nothing calls this: `stet prove` proves it.
-pub fn loses_nothing(
-  take room: Room,
-  client: ClientId,
-  cut_off_at: MonotonicTime,
-  back_at: MonotonicTime,
-) -> ProofOnly<Bool> {
-  require room.is_under_way() and back_at < cut_off_at + 2m and not room.is_overdue(back_at)
-  require not room.is_any_wait_over(back_at)  // Moves would be made for another who is given up on.
-  claim result
-
-  var after = copy room, mail = List<Message>()
-  after.disconnect(client, cut_off_at, edit mail)
-  after.end_waits(back_at, edit mail)
-  after.enforce_clock(back_at, edit mail)
-  proof_only(identical(after.season, room.season) and not after.is_deserted())
 }
