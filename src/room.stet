@@ -1,6 +1,6 @@
 // One room: its seats, and the season that's being played there. A room does no input or output.
 // It adds what it has to say to a list of messages, which the lobby delivers.
-part room_terms, room_proofs
+part room_ending, room_chat, room_terms, room_proofs
 
 import random
 import rate_limit { Window, WindowLimit }
@@ -21,15 +21,6 @@ const time_to_come_back = 2m
 // Everyone in a room hears of each arrival, so an endless stream of them would overflow an outbox.
 // A room counts its joins, but each seat counts its own rejoins, so nobody can use up another's.
 const arrival_limit = WindowLimit { n: 20, per: 1m }
-
-// A prompt waits behind all the talk before it. Four seats at this pace send under 450 bytes a
-// second.
-const chat_limit = WindowLimit { n: 5, per: 15s }
-
-// Each new seat brings five more chats, so leaving and joining would get around that pace. Seats
-// that are under 15 seconds old share this limit too. It keeps talk, and all the news of coming and
-// going, under 1,000 bytes a second.
-const newcomers_chat_limit = WindowLimit { n: 200, per: 5m, exact: 200 }
 
 // Identifies one connection, and is never used again.
 pub type ClientId = Int
@@ -81,9 +72,6 @@ fn Player.label(self) -> Text {
 fn Player.is_wait_over(self, now: MonotonicTime) -> Bool {
   @presence is :cut_off(until) and now >= until
 }
-
-// How a season ended, and the codes of those who lost their seats without being told.
-data Ending { text: Text, missed_codes: List<Text> }
 
 // The present turn runs out at `deadline`.
 data TimedGame { game: Game, deadline: MonotonicTime }
@@ -379,59 +367,6 @@ pub fn Room.preview(self, level: Level) -> Text {
   "With the river at level {level}:\n{chart.at_level(game, level)}"
 }
 
-pub fn Room.chat(
-  edit self,
-  client: ClientId,
-  remark: Remark,
-  now: MonotonicTime,
-  edit mail: List<Message>,
-) {
-  claim differs_only_in_talk(old self, self)
-  claim if succeeds { mail == old mail + added_to(old mail, mail) } else { mail == old mail }
-
-  // Talk goes to everyone who is connected in this room, and to nobody else.
-  claim if succeeds {
-    every player in @players {
-      if player.presence is :connected(to) {
-        added_to(old mail, mail).any(message => message.to == to)
-      }
-    }
-  }
-
-  claim if succeeds {
-    every message in added_to(old mail, mail) {
-      @players.any(player => player.presence == :connected(message.to))
-    }
-  }
-
-  // Each of them gets the whole chat in one message.
-  claim if succeeds {
-    any speaker in @players {
-      speaker.presence == :connected(client) and every message in added_to(old mail, mail) {
-        message.text == speech.quote(speaker.name, remark)
-      }
-    }
-  }
-
-  // A screen of 80 columns shows who spoke on every row.
-  claim if succeeds {
-    any speaker in @players {
-      speaker.presence == :connected(client) and every message in added_to(old mail, mail) {
-        has_label_on_every_row(message.text, "<{speaker.name}> ")
-      }
-    }
-  }
-
-  // Nothing in it can write over that name, or run on into the next message.
-  claim if succeeds {
-    every message in added_to(old mail, mail) { is_plain_lines(message.text) }
-  }
-
-  seat = @seat_of(client)
-  @count_chat(seat, now)
-  @announce(speech.quote(@players[seat].name, remark), edit mail)
-}
-
 fn Room.timed(self) -> edit TimedGame { @season else panic("a season is under way") }
 
 fn Room.running(self) -> edit Game { @timed().game }
@@ -446,19 +381,6 @@ fn Room.admit(edit self, take newcomer: Player, now: MonotonicTime, edit mail: L
   if @joins.try_take(arrival_limit, now) is :wait(_) { fail Refusal.too_many_joins }
   @players.push(newcomer)
   @announce("{name} joins. {@seating()}", edit mail)
-}
-
-// Counts a chat against each limit that applies to it, or else refuses it and counts it in none.
-fn Room.count_chat(edit self, seat: Seat, now: MonotonicTime) {
-  claim differs_only_in_talk(old self, self)
-
-  is_newcomer = now - @players[seat].joined_at < chat_limit.per
-  if is_newcomer and @newcomers_chats.remaining(newcomers_chat_limit, now) == 0 {
-    fail Refusal.too_many_chats
-  }
-
-  if @players[seat].chats.try_take(chat_limit, now) is :wait(_) { fail Refusal.too_many_chats }
-  if is_newcomer { _ = @newcomers_chats.try_take(newcomers_chat_limit, now) }
 }
 
 fn Room.mark_as_left(edit self, seat: Seat, edit mail: List<Message>) {
@@ -540,31 +462,6 @@ fn Room.carry_on(edit self, prompted: Turn?, now: MonotonicTime, edit mail: List
     to = player.client() else continue
     mail.push(Message { to, text: story.prompt(@running(), seat, @names()) })
   }
-}
-
-// Keeps the news of a season's end for those who are away, and so are about to lose their seats.
-fn Room.keep_ending(edit self, news: Str) {
-  @last_ending = Ending {
-    text: news.trim_start(),  // Its blank line set it off from the last hunt, which isn't kept.
-    missed_codes: @players.filter_map(player => if player.presence is :cut_off(_) | :left {
-      player.code
-    } else {
-      none
-    }),
-  }
-}
-
-// How the last season ended, if the seat that had this code went as it did.
-pub fn Room.ending_missed_by(self, code: Str) -> Text? {
-  ending = try @last_ending
-  was_missed = ending.missed_codes.any(missed => sha256.constant_time_eq(missed, code))
-  if was_missed { ending.text } else { none }
-}
-
-fn Room.end_season(edit self, edit mail: List<Message>) {
-  @season = none
-  @players.retain(player => player.presence is :connected(_) | :computer)
-  @announce(@seating(), edit mail)
 }
 
 fn Room.names(self) -> List<Text> { @players.map(player => player.name) }
