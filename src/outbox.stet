@@ -4,8 +4,8 @@
 // two places, and a flood could disconnect a client from either, so the rule is applied at both:
 // - `add_talk` counts the outbox, which goes on filling while a send is stuck, and ends the
 //   connection if it overflows. The speaker's task runs this, and can't see the reader's socket.
-// - `send` counts the socket too, which is closed if it stays full for a minute. The outbox of a
-//   client who reads nothing looks empty until then.
+// - `send` counts the socket too, which is closed if it stays full for a minute. Until the socket
+//   is full, even a client who reads nothing has an empty outbox.
 import server/listener
 
 // A client that falls further behind than this is disconnected.

@@ -18,6 +18,8 @@ pub fn Room.chat(
   edit mail: List<Message>,
 ) {
   claim differs_only_in_talk(old self, self)
+
+  // It only adds to the mail, and adds nothing if it's refused.
   claim if succeeds { mail == old mail + added_to(old mail, mail) } else { mail == old mail }
 
   // Talk goes to everyone who is connected in this room, and to nobody else.

@@ -6,19 +6,14 @@ data Ending { text: Text, missed_codes: List<Text> }
 
 // Keeps the news of a season's end for those who are away, and so are about to lose their seats.
 fn Room.keep_ending(edit self, news: Str) {
-  @last_ending = Ending {
-    text: news.trim_start(),  // Its blank line set it off from the last hunt, which isn't kept.
-    missed_codes: @players.filter_map(player => if player.presence is :cut_off(_) | :left {
-      player.code
-    } else {
-      none
-    }),
-  }
+  text = news.trim_start()  // Its blank line set it off from the last hunt, which isn't kept.
+  missed_codes = @players.filter_map(player => if player.is_away() { player.code } else { none })
+  @last_ending = Ending { text, missed_codes }
 }
 
 fn Room.end_season(edit self, edit mail: List<Message>) {
   @season = none
-  @players.retain(player => player.presence is :connected(_) | :computer)
+  @players.retain(player => not player.is_away())
   @announce(@seating(), edit mail)
 }
 

@@ -26,6 +26,8 @@ fn Player.client(self) -> ClientId? {
 
 fn Player.is_played_by_computer(self) -> Bool { @presence is :left | :computer }
 
+fn Player.is_away(self) -> Bool { @presence is :cut_off(_) | :left }
+
 fn Player.has_code(self, code: Str) -> Bool {
   @code is some(own) and sha256.constant_time_eq(own, code)
 }
