@@ -19,7 +19,7 @@
 These are the rules that SPEC.md, README.md and src/rules.txt don't give.
 
 ### The game
-- A seed sets only the forest floor. Cards, shoals and ties in the order of play are drawn afresh each season, so nobody can foresee them.
+- Luck breaks ties in the order of play, afresh in every round.
 - All dolphins start on the same river square. They may share squares and swim past each other.
 - A round offers one more card than there are players. Half the players' number, rounded up, are swims of 8 to 14 steps, and the rest are says of 1 or 2.
 - When the season's level is lower than the last round's, 5 to 15 fish arrive in each of up to one more hollow than there are players, and otherwise in just one. The river gets 1 to 3 each round.
@@ -51,7 +51,7 @@ These are the rules that SPEC.md, README.md and src/rules.txt don't give.
 ### Talk
 - `chat` drops spaces, tabs and carriage returns at either end of its text. What remains has to be 1 to 200 characters from the space to `~`.
 - A chat is refused for bad text first, then for having no seat, and then as too fast. Only one that's passed on counts toward a limit.
-- A new seat has five fresh chats, but neither rejoining nor a new season resets a seat's count. Seats that are 15 seconds old keep their five even when the newer ones have used their 200.
+- A new seat has five fresh chats, but neither rejoining nor a new season resets a seat's count. Seats that are at least 15 seconds old keep their five even when the newer ones have used their 200.
 - While more than 60 characters of a chat remain, it's broken at the last space among the first 61, and all the spaces there are dropped. If there's none, it's broken after 60. Its lines arrive together.
 - A player who is far behind misses others' talk a whole chat at a time, and nobody is told. They still get their own talk.
 

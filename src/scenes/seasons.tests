@@ -2,7 +2,7 @@
 import server/scenarios
 import ../main { with_server }
 import ./helpers { Season, play_out, receive, seat, send, start_season }
-import ./replies { not_seated, not_started, too_few_players, under_way }
+import ./replies { draft_prompt, not_seated, not_started, too_few_players, under_way }
 
 test "a season needs a seat and a friend, and takes no latecomers" with scenarios {
   with_server(() => {
@@ -34,6 +34,19 @@ test "a round goes from the draft to the hunt" with scenarios {
     expect news.contains("{first} is stranded, and catches nothing.\n")
     expect news.contains("{second} hunts alone")
     expect news.contains("is {first}, at c5 with 0 fish, stranded\n")
+  })
+}
+
+test "README.md's example plays a round" with scenarios {
+  with_server(() => {
+    opening = send("ann", "join creek ann\nadd flip\nstart 7\n")
+    expect opening.contains("The river is at level 6. With no says it falls to 3.\n")
+    expect opening.contains("A is ann, at f5 with 0 fish\n") and opening.ends_with(draft_prompt)
+    card = if opening.contains("[2]") { 2 } else { 3 }
+    expect send("ann", "take {card}\n").ends_with("swim SQUARE, or stay\n")
+    expect send("ann", "stay\n").contains("> Move the river from level 3")
+    news = send("ann", "river -1\n")
+    expect news.contains("ann -1") and news.contains("== Round 2 of 7, forest 7 ==")
   })
 }
 
